@@ -1,0 +1,15 @@
+# Notes
+
+## Open questions about the spec
+- **What is a document?** SPEC.md names no format. Here it's JSON, or anything that the caller turns into the same kinds of value.
+- **What is a record schema?** Here it's what the spec's three kinds of evidence can see: required and optional fields, types, constants, lists and alternatives. It has no ranges or patterns, and can't refer to itself.
+- **May a record have keys that its schema doesn't list?** Here it may not, unless the schema says so. Otherwise a key's presence could never count against the releases from before it was added.
+- **When can't versions be told apart?** It could mean that no document separates them, or that some document fits both. Both are reported, separately.
+
+## Rules that must always hold
+1. A version that my document satisfies is never eliminated, and when several fit, I get them all.
+2. Every version that I'm told fits really does, down to the last field.
+3. Every other version comes with observations that are true of my document, and that are enough to rule it out.
+4. Leaving out an optional field is never held against a version that allows it.
+5. Versions are called indistinguishable exactly when no document tells them apart.
+6. The tree stays short: a document never meets more probes than there are versions, less one.

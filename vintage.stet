@@ -1,0 +1,3 @@
+// Tells which of several schemas an unlabeled document follows.
+
+pub module

@@ -1,0 +1,86 @@
+// A document as schemas see it: records, lists and scalars, whatever format it was read from.
+
+pub module
+
+import json
+
+pub type Value = scalar(Scalar) | list(List<Value>) | record(Map<Text, Value>)
+pub type Scalar = null | bool(Bool) | number(Number) | text(Text)
+
+Scalar is Shown {
+  fn text(self) -> Text {
+    match self {
+      :null => "null"
+      :bool(flag) => "{flag}"
+      :number(number) => number.spelling
+      :text(text) => json.quote(text)
+    }
+  }
+}
+
+// A value is shown as JSON, on one line.
+Value is Shown {
+  fn text(self) -> Text {
+    match self {
+      :scalar(scalar) => "{scalar}"
+      :list(items) => "[{items.map(item => item.text()).join(", ")}]"
+      :record(members) => {
+        parts = members.map((key, member) => "{json.quote(key)}: {member.text()}")
+        "\{{parts.join(", ")}}"
+      }
+    }
+  }
+}
+
+// An exact number of any size. Each value has one spelling, so 1, 1.0 and 10e-1 are `==`.
+pub type Number { pub readonly spelling: Text, pub readonly is_integer: Bool }
+
+pub Number is Equal
+
+pub fn Number.from_int(n: Int) -> Number { Number { spelling: "{n}", is_integer: true } }
+
+// Reads a number as JSON writes it, or returns none if `source` isn't one.
+pub fn Number.parse(source: Str) -> Number? {
+  written = try json.Number.of(source)
+  if written.int() is some(n) { return Number.from_int(n) }
+  spelling = json.normalize(source) catch _ { return none }
+  Number { spelling, is_integer: is_whole(spelling) }
+}
+
+// The spelling is a normalized one, so its decimal places don't end with a zero.
+fn is_whole(spelling: Str) -> Bool {
+  (digits, exponent) = spelling.cut('e')
+  places = digits.cut('.').1?.size else 0
+  written = exponent else return places == 0
+
+  // An exponent that's too large for an Int outweighs any number of places.
+  power = written.to_int() else return not written.starts_with("-")
+  power >= places
+}
+
+// This is as deep as the JSON library can read.
+const deepest_json = 10_000
+
+// Reads a JSON document. An object that repeats a key is refused, since readers disagree about
+// which value counts, and so would the versions that it seemed to fit.
+pub fn parse_json(source: [u8]) -> Value fails json.Error {
+  from_json(json.parse_with(source, json.Options { max_depth: deepest_json }).root())
+}
+
+// Converts JSON that's already parsed, or a part of it. For a `json.Tree`, pass its `root()`.
+pub fn from_json(node: json.Node) -> Value fails json.Error {
+  match node.value() {
+    :null => :scalar(:null)
+    :bool(flag) => :scalar(:bool(flag))
+    :number(source) => :scalar(:number(Number.parse(source) else fail node.error("isn't a number")))
+    :text(text) => :scalar(:text(text))
+    :list(items) => :list(items.map(item => from_json(item)))
+    :object(entries) => {
+      var members = Map<Text, Value>()
+      for entry in entries { members[entry.name] = from_json(entry.value) }
+      :record(members)
+    }
+    :missing => fail node.error("is missing")
+    :raw => fail node.error("is nested too deeply to have been parsed")
+  }
+}

@@ -69,6 +69,7 @@ pub fn parse_json(source: [u8]) -> Value fails json.Error {
 
 // Converts JSON that's already parsed, or a part of it. For a `json.Tree`, pass its `root()`.
 pub fn from_json(node: json.Node) -> Value fails json.Error {
+  // allow(may-not-terminate): each call is given a part of its caller's node.
   match node.value() {
     :null => :scalar(:null)
     :bool(flag) => :scalar(:bool(flag))

@@ -1,0 +1,129 @@
+// Describes the documents that one release of a format may have written.
+
+pub module
+
+import json
+import ./document { Number, Scalar, Value }
+
+pub type Schema =
+  | anything
+  | bool
+  | integer
+  | number  // This includes the integers.
+  | text
+  | constant(Scalar)
+  | list(Box<Schema>)
+  | record(Box<Record>)
+  | one_of(List<Schema>)  // A value has to satisfy at least one.
+
+// A key that isn't in `fields` is optional, and its value has to satisfy `others`.
+pub data Record { fields: Map<Text, Field>, others: Schema }
+pub data Field { schema: Schema, is_required: Bool }
+
+pub data DuplicateField { name: Text }
+
+DuplicateField is Shown {
+  fn text(self) -> Text { "a record lists the field {json.quote(@name)} twice" }
+}
+
+// No value satisfies this.
+pub const nothing: Schema = :one_of([])
+
+pub const null: Schema = :constant(:null)
+
+// A record with these fields. It may have no other keys, unless `others` says what they hold.
+pub fn record(fields: [(Text, Field)], take others: Schema = nothing) -> Schema
+    fails DuplicateField {
+  var by_name = Map<Text, Field>()
+  for (name, field) in fields {
+    if by_name.has(name) { fail DuplicateField { name } }
+    by_name[name] = field
+  }
+
+  :record(Box.of(Record { fields: by_name, others }))
+}
+
+pub fn required(name: Str, take schema: Schema) -> (Text, Field) {
+  (name, Field { schema, is_required: true })
+}
+
+// The field may be left out. That doesn't let it be null, as `nullable` does.
+pub fn optional(name: Str, take schema: Schema) -> (Text, Field) {
+  (name, Field { schema, is_required: false })
+}
+
+pub fn list_of(take items: Schema) -> Schema { :list(Box.of(items)) }
+
+pub fn nullable(take schema: Schema) -> Schema { :one_of([null, schema]) }
+
+pub fn exact_text(text: Str) -> Schema { :constant(:text(text)) }
+
+pub fn exact_int(n: Int) -> Schema { :constant(:number(Number.from_int(n))) }
+
+pub fn one_of_texts(texts: [Str]) -> Schema { :one_of(texts.map(text => exact_text(text))) }
+
+// What it means for a value to satisfy a schema. The package's claims are stated in these terms.
+pub spec fn satisfies(value: Value, schema: Schema) -> Bool {
+  match schema {
+    :anything => true
+    :bool => value is :scalar(:bool(_))
+    :integer => value is :scalar(:number(number)) and number.is_integer
+    :number => value is :scalar(:number(_))
+    :text => value is :scalar(:text(_))
+    :constant(constant) => value is :scalar(scalar) and scalar == constant
+    :list(each) => value is :list(items) and every item in items { satisfies(item, each) }
+    :record(record) => value is :record(members)
+      and (every key, field in record.fields { not field.is_required or members.has(key) })
+      and every key, member in members {
+        if record.fields.get(key) is some(field) {
+          satisfies(member, field.schema)
+        } else {
+          satisfies(member, record.others)
+        }
+      }
+    :one_of(options) => any option in options { satisfies(value, option) }
+  }
+}
+
+pub fn Schema.accepts(self, value: Value) -> Bool {
+  claim result == satisfies(value, self)
+
+  match self {
+    :anything => true
+    :one_of(options) => options.any(option => option.accepts(value))
+    :list(each) => value is :list(items) and items.all(item => each.accepts(item))
+    :record(record) => value is :record(members)
+      and record.first_missing(members) is none
+      and members.all((key, member) => record.schema_of(key).accepts(member))
+    :bool | :integer | :number | :text | :constant(_) =>
+      value is :scalar(scalar) and @accepts_scalar(scalar)
+  }
+}
+
+internal fn Schema.accepts_scalar(self, scalar: Scalar) -> Bool {
+  claim result == satisfies(:scalar(scalar), self)
+
+  match self {
+    :anything => true
+    :bool => scalar is :bool(_)
+    :integer => scalar is :number(number) and number.is_integer
+    :number => scalar is :number(_)
+    :text => scalar is :text(_)
+    :constant(constant) => scalar == constant
+    :list(_) | :record(_) => false
+    :one_of(options) => options.any(option => option.accepts_scalar(scalar))
+  }
+}
+
+internal fn Record.schema_of(self, key: Str) -> read Schema {
+  if @fields.get(key) is some(field) { field.schema } else { @others }
+}
+
+// Returns the first required key that isn't among the members.
+internal fn Record.first_missing(self, members: Map<Text, Value>) -> Str? {
+  for key, field in @fields {
+    if field.is_required and not members.has(key) { return key }
+  }
+
+  none
+}

@@ -127,3 +127,7 @@ internal fn Record.first_missing(self, members: Map<Text, Value>) -> Str? {
 
   none
 }
+
+internal fn Record.requires(self, key: Str) -> Bool {
+  @fields.get(key) is some(field) and field.is_required
+}

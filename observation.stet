@@ -1,0 +1,128 @@
+// Facts about one place in a document, and what a single such fact says about a schema.
+
+pub module
+
+import json
+import ./document { Scalar, Value }
+import ./schema { Schema, satisfies }
+
+pub type Step = key(Text) | item(Size)
+
+// :missing means that the record or list around the place is there, and has nothing at it.
+pub type Found = missing | scalar(Scalar) | list | record
+
+// An empty path is the whole document.
+pub data Observation { path: List<Step>, found: Found }
+
+Found is Shown {
+  fn text(self) -> Text {
+    match self {
+      :missing => "missing"
+      :scalar(scalar) => "{scalar}"
+      :list => "a list"
+      :record => "a record"
+    }
+  }
+}
+
+Observation is Shown {
+  fn text(self) -> Text { "{path_text(@path)} is {@found}" }
+}
+
+// Writes a path as JSONPath does, as in $.layers[0]["fill color"].
+pub fn path_text(path: [Step]) -> Text {
+  var text = "$"
+  for step in path {
+    text.add(match step {
+      :key(key) if is_plain_name(key) => ".{key}"
+      :key(key) => "[{json.quote(key)}]"
+      :item(index) => "[{index}]"
+    })
+  }
+
+  text
+}
+
+fn is_plain_name(key: Str) -> Bool {
+  key.get(0) is some(first)
+    and not first.is_digit()
+    and key.bytes.all(byte => byte.is_letter() or byte.is_digit() or byte == '_')
+}
+
+// What it means for an observation to be true of a value.
+pub spec fn is_found(value: Value, path: [Step], found: Found) -> Bool {
+  step = path.first() else return match value {
+    :scalar(scalar) => found is :scalar(seen) and seen == scalar
+    :list(_) => found is :list
+    :record(_) => found is :record
+  }
+
+  is_absence = path.size == 1 and found is :missing
+  match (value, step) {
+    (:list(items), :item(index)) => if index < items.size {
+      is_found(items[index], path[1..], found)
+    } else {
+      is_absence
+    }
+    (:record(members), :key(key)) => if members.get(key) is some(member) {
+      is_found(member, path[1..], found)
+    } else {
+      is_absence
+    }
+    else => false
+  }
+}
+
+internal fn describe(value: Value) -> Found {
+  match value {
+    :scalar(scalar) => :scalar(scalar)
+    :list(_) => :list
+    :record(_) => :record
+  }
+}
+
+// Returns what's at the path, or none if the record or list that would hold it isn't there.
+internal fn look(value: Value, path: [Step]) -> Found? {
+  claim if result is some(found) { is_found(value, path, found) }
+
+  step = path.first() else return describe(value)
+  match (value, step) {
+    (:list(items), :item(index)) => {
+      if items.get(index) is some(item) { return look(item, path[1..]) }
+    }
+    (:record(members), :key(key)) => {
+      if members.get(key) is some(member) { return look(member, path[1..]) }
+    }
+    else => return none
+  }
+
+  if path.size == 1 { :missing } else { none }
+}
+
+// Whether finding this at the path is enough by itself to rule the schema out.
+internal fn contradicts(schema: Schema, path: [Step], found: Found) -> Bool {
+  claim if result {
+    every value: Value {
+      not (is_found(value, path, found) and satisfies(value, schema))
+    }
+  }
+
+  is_absence = path.size == 1 and found is :missing
+  match schema {
+    :anything => false
+    :one_of(options) => options.all(option => contradicts(option, path, found))
+    :list(each) => match path.first() {
+      none => found is not :list
+      some(:item(_)) => not is_absence and contradicts(each, path[1..], found)
+      some(:key(_)) => true
+    }
+    :record(record) => match path.first() {
+      none => found is not :record
+      some(:key(key)) if is_absence => record.requires(key)
+      some(:key(key)) => contradicts(record.schema_of(key), path[1..], found)
+      some(:item(_)) => true
+    }
+    :bool | :integer | :number | :text | :constant(_) =>
+      not (path.is_empty() and found is :scalar(scalar) and schema.accepts_scalar(scalar))
+  }
+}

@@ -1,0 +1,107 @@
+// Says why a value doesn't satisfy a schema.
+
+import ./document { Value }
+import ./observation { Observation, Step, describe, is_found }
+import ./schema { Schema, satisfies }
+
+pub spec fn are_true_of(observations: [Observation], value: Value) -> Bool {
+  every each in observations { is_found(value, each.path, each.found) }
+}
+
+// No value of which all the observations are true can satisfy the schema.
+pub spec fn are_conclusive(observations: [Observation], schema: Schema) -> Bool {
+  every value: Value {
+    not (are_true_of(observations, value) and satisfies(value, schema))
+  }
+}
+
+// Nothing is cited as missing unless the schema requires it.
+pub spec fn are_fair_to(observations: [Observation], schema: Schema) -> Bool {
+  every each in observations { each.found is not :missing or is_required(schema, each.path) }
+}
+
+// The schema, or one of its alternatives, marks the field at this path as required.
+pub spec fn is_required(schema: Schema, path: [Step]) -> Bool {
+  step = path.first() else return false
+  match (schema, step) {
+    (:one_of(options), _) => any option in options { is_required(option, path) }
+    (:list(each), :item(_)) => is_required(each, path[1..])
+    (:record(record), :key(key)) => match record.fields.get(key) {
+      some(field) => if path.size == 1 {
+        field.is_required
+      } else {
+        is_required(field.schema, path[1..])
+      }
+      none => is_required(record.others, path[1..])
+    }
+    else => false
+  }
+}
+
+// Returns observations that rule the schema out. It takes several only where the schema has
+// alternatives that fail in different places.
+//
+// What's present is preferred to what's absent, so that a square with a bad side isn't blamed for
+// having no radius.
+pub fn explain(schema: Schema, value: Value) -> List<Observation> {
+  proved require not satisfies(value, schema)
+  claim not result.is_empty()
+  claim are_true_of(result, value)
+  claim are_conclusive(result, schema)
+  claim are_fair_to(result, schema)
+
+  var best = List<Observation>()
+  match (schema, value) {
+    (:one_of(options), :list(_) | :record(_)) => for index, option in options {
+      invariant every done in options[..index] { are_conclusive(best, done) }
+
+      add_new(edit best, explain(option, value))
+    }
+    (:list(each), :list(items)) => for index, item in items {
+      invariant best.is_empty() or are_conclusive(best, schema)
+      invariant not best.is_empty() or every done in items[..index] { satisfies(done, each) }
+
+      if each.accepts(item) { continue }
+      inner = under(:item(index), explain(each, item))
+      if not has_absence(inner) { return inner }
+      if best.is_empty() { best = inner }
+    }
+    (:record(record), :record(members)) => {
+      for key, member in members {
+        invariant best.is_empty() or are_conclusive(best, schema)
+        invariant not best.is_empty() or every other, done in members {
+          _rest.has(other) or satisfies(done, record.schema_of(other))
+        }
+
+        if record.schema_of(key).accepts(member) { continue }
+        inner = under(:key(key), explain(record.schema_of(key), member))
+        if not has_absence(inner) { return inner }
+        if best.is_empty() { best = inner }
+      }
+
+      if record.first_missing(members) is some(key) {
+        return [Observation { path: [:key(key)], found: :missing }]
+      }
+    }
+    else => {}
+  }
+
+  if best.is_empty() { [Observation { path: [], found: describe(value) }] } else { best }
+}
+
+fn add_new(edit observations: List<Observation>, more: [Observation]) {
+  claim every each in old observations { observations.has(each) }
+  claim every each in more { observations.has(each) }
+  claim every each in observations { (old observations).has(each) or more.has(each) }
+
+  for each in more { observations.push_unique(each) }
+}
+
+fn has_absence(observations: [Observation]) -> Bool {
+  observations.any(each => each.found is :missing)
+}
+
+// Restates observations of a part as observations of the value that holds it.
+fn under(step: Step, observations: [Observation]) -> List<Observation> {
+  observations.map(each => Observation { path: [step] + each.path, found: each.found })
+}

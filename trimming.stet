@@ -1,0 +1,85 @@
+// Drops the observations that an explanation doesn't need.
+//
+// Each alternative of a schema is explained separately. So one of them may be faulted for lacking a
+// field that the schema as a whole lets a document leave out, although what ruled out the others
+// would have ruled it out too.
+
+import ./document { Value }
+import ./observation { Observation, Step, contradicts, is_found }
+import ./schema { Schema, satisfies }
+import ./validation { are_conclusive, are_true_of }
+
+pub fn trim(edit observations: List<Observation>, schema: Schema) {
+  proved require are_conclusive(observations, schema)
+  claim are_conclusive(observations, schema)
+  claim every each in observations { (old observations).has(each) }
+  claim (old observations).is_empty() or not observations.is_empty()
+
+  // Absences go first, so that none is kept in place of something that's present.
+  for is_absence in [true, false] {
+    for index in reverse 0..observations.size {
+      if (observations[index].found is :missing) != is_absence { continue }
+      rest = observations[..index] + observations[index + 1..]
+      if rule_out(rest, schema) { observations = rest }
+    }
+  }
+}
+
+// Whether the observations, taken together, leave none of the schema's alternatives standing.
+fn rule_out(observations: [Observation], schema: Schema) -> Bool {
+  claim if result {
+    not observations.is_empty() and are_conclusive(observations, schema)
+  }
+
+  if observations.is_empty() { return false }
+  if observations.any(each => contradicts(schema, each.path, each.found)) { return true }
+
+  if schema is :one_of(options) { return options.all(option => rule_out(observations, option)) }
+
+  for step in first_steps(observations) {
+    part = match (schema, step) {
+      (:list(each), :item(_)) => each.value
+      (:record(record), :key(key)) => record.schema_of(key)
+      else => continue
+    }
+
+    inner = inside(step, observations)
+    if rule_out(inner, part) { return true }
+  }
+
+  false
+}
+
+fn first_steps(observations: [Observation]) -> List<Step> {
+  Set.of(observations.filter_map(each => each.path.first())).keys()
+}
+
+// Returns what's known of the part at `step`. If that part is missing, nothing is.
+fn inside(step: Step, observations: [Observation]) -> List<Observation> {
+  claim every value: Value {
+    if are_true_of(observations, value) { describe_part(result, value, step) }
+  }
+
+  var inner = List<Observation>()
+  for each in observations {
+    invariant every value: Value {
+      if are_true_of(observations, value) { describe_part(inner, value, step) }
+    }
+
+    if each.path.first() == step and (each.path.size > 1 or each.found is not :missing) {
+      inner.push(Observation { path: each.path[1..], found: each.found })
+    }
+  }
+
+  inner
+}
+
+// If there are any observations, the value has a part at `step`, and they're true of it.
+spec fn describe_part(observations: [Observation], value: Value, step: Step) -> Bool {
+  observations.is_empty() or match (value, step) {
+    (:list(items), :item(index)) => index < items.size and are_true_of(observations, items[index])
+    (:record(members), :key(key)) =>
+      members.get(key) is some(member) and are_true_of(observations, member)
+    else => false
+  }
+}

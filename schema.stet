@@ -131,3 +131,17 @@ internal fn Record.first_missing(self, members: Map<Text, Value>) -> Str? {
 internal fn Record.requires(self, key: Str) -> Bool {
   @fields.get(key) is some(field) and field.is_required
 }
+
+// Adds the schema's alternatives, none of which is a :one_of.
+internal fn Schema.add_options(self, edit options: List<read Schema>) {
+  from self
+
+  match self {
+    :one_of(inner) => for option in inner { option.add_options(edit options) }
+    else => options.push(self)
+  }
+}
+
+internal fn constants_in(options: [read Schema]) -> Set<Scalar> {
+  Set.of(options.filter_map(option => if option is :constant(scalar) { scalar } else { none }))
+}

@@ -1,0 +1,40 @@
+import ./observation { path_text }
+import ./schema { exact_text, list_of, optional, record, required }
+
+// Returns each probe's place, and the survivors of its splits.
+fn summary(probes: [Probe]) -> List<Text> {
+  probes.map(probe => "{path_text(probe.path)} {probe.splits.map(split => split.survivors)}")
+}
+
+test "places where the versions agree aren't probed" {
+  same = record([required("a", :text), optional("b", list_of(:bool))])
+  expect find_probes([same, same]).is_empty()
+}
+
+test "a required key splits the versions, and an optional key's absence doesn't" {
+  without = record([])
+  expect summary(find_probes([without, record([required("a", :text)])])) == ["$.a [[0], [1]]"]
+  expect summary(find_probes([without, record([optional("a", :text)])])) == ["$.a [[0, 1], [1]]"]
+}
+
+test "a constant is told from other values of its type" {
+  [probe] = find_probes([exact_text(""), :text]) else panic("expected one probe")
+  expect probe.splits == [
+    Split { outcomes: [:constant(:text(""))], survivors: [0, 1] },
+    Split { outcomes: [:kind(:text)], survivors: [1] },
+  ]
+}
+
+test "a constant that a version allows under any key counts at another version's field" {
+  [probe] = find_probes([record([], others: exact_text("x")), record([required("a", :text)])])
+    else panic("expected one probe")
+
+  expect probe.splits.has(Split { outcomes: [:constant(:text("x"))], survivors: [0, 1] })
+}
+
+test "a place inside a list may be unreachable, since the list may be empty" {
+  versions = [:text, Schema.bool].map(schema => list_of(record([required("a", schema)])))
+  probes = find_probes(versions)
+  expect summary(probes) == ["$[0].a [[0, 1], [1], [0]]"]
+  expect probes[0].splits[0].outcomes == [:unreachable]
+}

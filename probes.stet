@@ -109,3 +109,33 @@ fn Probe.of(path: [Step], splits: [Split]) -> Probe? {
   if merged.size < 2 { return none }
   Probe { path, splits: merged.map((survivors, outcomes) => Split { outcomes, survivors }) }
 }
+
+// Returns what the probe can still tell about `split`'s survivors, in a document where `asked` had
+// one of that split's outcomes. `survives` has a flag for each version.
+pub fn Probe.after(self, asked: [Step], split: Split, survives: [Bool]) -> Probe? {
+  if @path == asked { return none }
+
+  Probe.of(@path, @splits.map(own => Split {
+    outcomes: own.outcomes.filter(outcome => split.outcomes.any(seen => {
+      not prevents(asked, seen, @path, outcome) and not prevents(@path, outcome, asked, seen)
+    })),
+    survivors: own.survivors.filter(version => survives[version]),
+  }))
+}
+
+// Whether one outcome shows that the other can't occur in the same document. Only a place that
+// holds another, or shares its holder, says anything about it.
+fn prevents(path: [Step], outcome: Outcome, other_path: [Step], other: Outcome) -> Bool {
+  if other is :unreachable {
+    // It's prevented by any sign that the holder is there.
+    depth = other_path.size - 1
+    holder = holder_of(other_path[depth])
+    if path.size < depth or path[..depth] != other_path[..depth] { return false }
+    if path.size == depth { return outcome == holder }
+    return outcome is not :unreachable and holder_of(path[depth]) == holder
+  }
+
+  path.size < other_path.size
+    and path == other_path[..path.size]
+    and outcome != holder_of(other_path[path.size])
+}

@@ -38,3 +38,16 @@ test "a place inside a list may be unreachable, since the list may be empty" {
   expect summary(probes) == ["$[0].a [[0, 1], [1], [0]]"]
   expect probes[0].splits[0].outcomes == [:unreachable]
 }
+
+test "an outcome says whether the places in and beside it can be reached" {
+  a: List<Step> = [:key("a")]
+  a_b = a + [:key("b")]
+  a_c = a + [:key("c")]
+  expect prevents(a, each(Outcome.missing, Outcome.kind(:list)), a_b, :missing)
+  expect prevents(a, :kind(:record), a_b, :unreachable)
+  expect prevents(a_c, :missing, a_b, :unreachable)
+  expect not prevents(a, :kind(:record), a_b, :missing)
+  expect not prevents(a_c, :unreachable, a_b, :unreachable)
+  expect not prevents(a + [:item(0)], :missing, a_b, :unreachable)
+  expect not prevents([:key("z")], :missing, a_b, each(Outcome.missing, Outcome.unreachable))
+}

@@ -73,6 +73,45 @@ pub spec fn is_found(value: Value, path: [Step], found: Found) -> Bool {
   }
 }
 
+// The schema, or one of its alternatives, marks the field at this path as required.
+pub spec fn is_required(schema: Schema, path: [Step]) -> Bool {
+  step = path.first() else return false
+  match (schema, step) {
+    (:one_of(options), _) => any option in options { is_required(option, path) }
+    (:list(each), :item(_)) => is_required(each, path[1..])
+    (:record(record), :key(key)) => match record.fields.get(key) {
+      some(field) => if path.size == 1 {
+        field.is_required
+      } else {
+        is_required(field.schema, path[1..])
+      }
+      none => is_required(record.others, path[1..])
+    }
+    else => false
+  }
+}
+
+// The schema has room for this record or list at the path.
+internal spec fn may_hold(schema: Schema, path: [Step], holder: Found) -> Bool {
+  match (schema, path.first()) {
+    (:anything, _) => true
+    (:one_of(options), _) => any option in options { may_hold(option, path, holder) }
+    (:list(_), none) => holder is :list
+    (:record(_), none) => holder is :record
+    (:list(each), some(:item(_))) => may_hold(each, path[1..], holder)
+    (:record(record), some(:key(key))) => match record.fields.get(key) {
+      some(field) => may_hold(field.schema, path[1..], holder)
+      none => may_hold(record.others, path[1..], holder)
+    }
+    else => false
+  }
+}
+
+// What has to be found one step before the end of the path, for the place to be reached.
+internal spec fn holder_for(path: [Step]) -> Found {
+  if path.last() is some(:key(_)) { :record } else { :list }
+}
+
 internal fn describe(value: Value) -> Found {
   match value {
     :scalar(scalar) => :scalar(scalar)
@@ -107,6 +146,13 @@ internal fn contradicts(schema: Schema, path: [Step], found: Found) -> Bool {
     }
   }
 
+  // An absence only counts if the field is required, or if the schema has no room for its holder.
+  claim if result and found is :missing and not path.is_empty() {
+    is_required(schema, path) or not may_hold(schema, path[..path.size - 1], holder_for(path))
+  }
+
+  claim if not result and found is :list | :record { may_hold(schema, path, found) }
+
   is_absence = path.size == 1 and found is :missing
   match schema {
     :anything => false
@@ -125,4 +171,11 @@ internal fn contradicts(schema: Schema, path: [Step], found: Found) -> Bool {
     :bool | :integer | :number | :text | :constant(_) =>
       not (path.is_empty() and found is :scalar(scalar) and schema.accepts_scalar(scalar))
   }
+}
+
+// Whatever is found at a place, its holder was found one step earlier.
+internal proof fn holder_comes_first(value: Value, path: [Step], holder: Found, found: Found) {
+  require not path.is_empty()
+  require is_found(value, path[..path.size - 1], holder) and is_found(value, path, found)
+  claim holder == holder_for(path)
 }

@@ -4,13 +4,15 @@
 import ./outcome { Outcome, kind_of }
 import ./probes { Probe, Split, find_probes }
 import ./schema { Schema }
-import ./tree { Branch, Tree }
+import ./tree { Branch, Tree, is_within }
 
 // A version can survive several outcomes of one probe, so a tree that asked all that it could would
 // grow exponentially. These stop it, and what they cut short is left to validation.
 data Allowance { depth: Int, probes: Int }
 
 pub fn plan(versions: Map<Text, Schema>, probes_per_version: u16) -> Tree {
+  claim is_within(result, max(versions.size - 1, 0))
+
   everyone = List.filled_by(versions.size, index => Size(index))
   allowance = Allowance { depth: versions.size - 1, probes: versions.size * probes_per_version }
   grow(versions.keys(), everyone, find_probes(versions.values()), allowance)
@@ -18,6 +20,7 @@ pub fn plan(versions: Map<Text, Schema>, probes_per_version: u16) -> Tree {
 
 fn grow(names: [Text], survivors: [Size], probes: [Probe], allowance: Allowance) -> Tree {
   decreases max(allowance.depth, 0)
+  claim every depth: Size { depth < allowance.depth or is_within(result, depth) }
 
   candidates = survivors.map(version => names[version])
   if allowance.depth < 1 or allowance.probes < 1 { return Tree { candidates } }
@@ -34,6 +37,8 @@ fn grow(names: [Text], survivors: [Size], probes: [Probe], allowance: Allowance)
     }
 
     rest = if spare > 0 { probes_after(probes, best, split, names.size) } else { [] }
+
+    // allow(deep-input): the tree has fewer levels than there are versions.
     tree = grow(names, split.survivors, rest, share)
     branches.push(Branch { outcomes: without_redundant_constants(split.outcomes), tree })
   }

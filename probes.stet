@@ -56,6 +56,7 @@ fn visit(
       for version in split.survivors { may_stop_here[version] = true }
     }
 
+    // allow(may-not-terminate): each call's options are parts of its caller's.
     visit(edit probes, versions, path + [step], inner, may_stop_here)
   }
 }

@@ -1,7 +1,10 @@
 // Says why a value doesn't satisfy a schema.
 
 import ./document { Value }
-import ./observation { Observation, Step, describe, is_found }
+import ./observation {
+  Found, Observation, Step, contradicts, describe, holder_comes_first, holder_for, is_found,
+  is_required, look, may_hold,
+}
 import ./schema { Schema, satisfies }
 
 pub spec fn are_true_of(observations: [Observation], value: Value) -> Bool {
@@ -18,24 +21,6 @@ pub spec fn are_conclusive(observations: [Observation], schema: Schema) -> Bool 
 // Nothing is cited as missing unless the schema requires it.
 pub spec fn are_fair_to(observations: [Observation], schema: Schema) -> Bool {
   every each in observations { each.found is not :missing or is_required(schema, each.path) }
-}
-
-// The schema, or one of its alternatives, marks the field at this path as required.
-pub spec fn is_required(schema: Schema, path: [Step]) -> Bool {
-  step = path.first() else return false
-  match (schema, step) {
-    (:one_of(options), _) => any option in options { is_required(option, path) }
-    (:list(each), :item(_)) => is_required(each, path[1..])
-    (:record(record), :key(key)) => match record.fields.get(key) {
-      some(field) => if path.size == 1 {
-        field.is_required
-      } else {
-        is_required(field.schema, path[1..])
-      }
-      none => is_required(record.others, path[1..])
-    }
-    else => false
-  }
 }
 
 // Returns observations that rule the schema out. It takes several only where the schema has
@@ -87,6 +72,35 @@ pub fn explain(schema: Schema, value: Value) -> List<Observation> {
   }
 
   if best.is_empty() { [Observation { path: [], found: describe(value) }] } else { best }
+}
+
+// Returns the first observation on the way to `path` that rules the schema out by itself. So a
+// version that has no `author` record is faulted for that record, and not for what's missing in it.
+pub fn objection_along(path: [Step], schema: Schema, value: Value) -> Observation? {
+  claim if result is some(found) {
+    are_true_of([found], value) and are_conclusive([found], schema) and are_fair_to([found], schema)
+  }
+
+  spec var holder: Found = :missing
+  for depth in 0..path.size + 1 {
+    invariant depth == 0 or is_found(value, path[..depth - 1], holder)
+    invariant if depth > 0 and holder is :list | :record {
+      may_hold(schema, path[..depth - 1], holder)
+    }
+
+    found = try look(value, path[..depth])
+    prove if depth > 0 { holder == holder_for(path[..depth]) } by {
+      holder_comes_first(value, path[..depth], holder, found)
+    }
+
+    if contradicts(schema, path[..depth], found) {
+      return Observation { path: path[..depth], found }
+    }
+
+    spec holder = found
+  }
+
+  none
 }
 
 fn add_new(edit observations: List<Observation>, more: [Observation]) {

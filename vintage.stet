@@ -5,11 +5,14 @@ pub module
 import json
 import ./document { Value, parse_json }
 import ./observation { Observation }
+import ./planning { plan }
 import ./schema { Schema, satisfies }
+import ./tree { Tree, Turn, is_within }
 import ./trimming { trim }
-import ./validation { are_conclusive, are_fair_to, are_true_of, explain }
+import ./validation { are_conclusive, are_fair_to, are_true_of, explain, objection_along }
 
-pub type Detector { pub readonly versions: Map<Text, Schema> }
+pub type Detector { pub readonly versions: Map<Text, Schema>, pub readonly tree: Tree }
+  claim is_within(@tree, max(@versions.size - 1, 0))
 
 pub data Detection {
   // Every version that the document satisfies, in the order that the detector was given them.
@@ -19,7 +22,10 @@ pub data Detection {
 }
 
 // The observations, taken together, rule out each of the versions.
-pub data Elimination { versions: List<Text>, observations: List<Observation> }
+pub data Elimination { versions: List<Text>, observations: List<Observation>, stage: Stage }
+
+// Whether a probe of the tree made the observations, or the validation that followed.
+pub type Stage = probe | validation
 
 pub type InvalidVersion = duplicate_name(Text)
 
@@ -45,8 +51,10 @@ Detection is Shown {
   }
 }
 
-// Takes each release's name and schema.
-pub fn Detector.new(releases: [(Str, Schema)]) -> Detector fails InvalidVersion {
+// Takes each release's name and schema. The tree has at most `probes_per_version` probes for each
+// release. Fewer leave more to validation, and never change which versions fit.
+pub fn Detector.new(releases: [(Str, Schema)], probes_per_version: u16 = 8) -> Detector
+    fails InvalidVersion {
   claim if succeeds {
     result.versions.size == releases.size
       and every (name, schema) in releases { identical(result.versions.get(name), some(schema)) }
@@ -58,7 +66,7 @@ pub fn Detector.new(releases: [(Str, Schema)]) -> Detector fails InvalidVersion 
     versions[name] = schema
   }
 
-  Detector { versions }
+  Detector { versions, tree: plan(versions, probes_per_version) }
 }
 
 // Fails only if `source` can't be read. A document that fits no version has empty `fits`.
@@ -79,8 +87,10 @@ pub fn Detector.detect(self, document: Value) -> Detection {
 
   claim every each in result.eliminations { is_justified(each, @versions, document) }
 
-  var fits = List<Text>(), eliminations = List<Elimination>()
+  var eliminations = List<Elimination>(), fits = List<Text>()
+  dropped = @probe(document, edit eliminations)
   for name, schema in @versions {
+    if dropped.has(name) { continue }
     if schema.accepts(document) {
       fits.push(name)
       continue
@@ -88,18 +98,45 @@ pub fn Detector.detect(self, document: Value) -> Detection {
 
     var observations = explain(schema, document)
     trim(edit observations, schema)
-    eliminate(edit eliminations, name, observations)
+    eliminate(edit eliminations, name, observations, :validation)
   }
 
   Detection { fits, eliminations }
 }
 
+// Eliminates the versions that the tree drops, and returns their names. The tree only says where to
+// look. A version is eliminated by what's found there, so no fault in a tree can lose one.
+fn Detector.probe(self, document: Value, edit eliminations: List<Elimination>) -> Set<Text> {
+  proved require eliminations.is_empty()
+  claim every name: Text { result.has(name) == is_eliminated(name, eliminations) }
+  claim every each in eliminations { is_justified(each, @versions, document) }
+
+  var turns = List<Turn>(), dropped = Set<Text>()
+  @tree.walk(document, edit turns)
+  for turn in turns {
+    for name in turn.dropped {
+      if @versions.get(name) is some(schema)
+          and objection_along(turn.path, schema, document) is some(objection) {
+        eliminate(edit eliminations, name, [objection], :probe)
+        dropped.add(name)
+      }
+    }
+  }
+
+  dropped
+}
+
 // Versions that fall to the same observations share one entry. That also keeps a long text in the
 // document from being held once for each of them.
-fn eliminate(edit eliminations: List<Elimination>, name: Str, observations: [Observation]) {
-  match eliminations.find_where(each => each.observations == observations) {
+fn eliminate(
+  edit eliminations: List<Elimination>,
+  name: Str,
+  observations: [Observation],
+  stage: Stage,
+) {
+  match eliminations.find_where(each => each.stage == stage and each.observations == observations) {
     some(index) => eliminations[index].versions.push(name)
-    none => eliminations.push(Elimination { versions: [name], observations })
+    none => eliminations.push(Elimination { versions: [name], observations, stage })
   }
 }
 

@@ -31,7 +31,8 @@ test "the last candidate is still validated in full" {
     notes().detect_json(`{"format": 3, "title": "", "author": {"name": ""}, "tags": ["", 7]}`)
   expect "{detection}" == """
     fits no version
-      not 1.0, 1.1, 2.0: $.format is 3
+      not 1.0, 1.1: $.author is a record
+      not 2.0: $.format is 3
       not 3.0: $.tags[1] is 7
     """
 }
@@ -60,5 +61,39 @@ test "the fits keep their order, and each other version is eliminated once" (see
     eliminated = detection.eliminations.flat_map(each => each.versions)
     expect detection.fits.join(" ") == fitting.join(" ")
     expect (detection.fits + eliminated).sorted().join(" ") == names.join(" ")
+  }
+}
+
+test "probes eliminate what they can, and validation does the rest" {
+  detection = notes().detect_json(`{"title": 5, "author": {"name": "Al"}}`)
+  expect detection.eliminations.map(each => "{each.stage}: {each}") == [
+    "probe: not 1.0, 1.1: $.author is a record",
+    "probe: not 3.0: $.format is missing",
+    "validation: not 2.0: $.title is 5",
+  ]
+}
+
+test "a version is faulted for a record that it doesn't have, and not for what's missing in it" {
+  with_id = record([optional("meta", record([required("id", :integer)]))])
+  without_id = record([required("meta", record([]))])
+  detector = Detector([("a", record([])), ("b", with_id), ("c", without_id)])
+  expect "{detector.detect_json(`{"meta": {}}`)}" == """
+    fits c
+      not a: $.meta is a record
+      not b: $.meta.id is missing
+    """
+}
+
+test "the tree drops just the versions that its probes eliminate" (seed: u64) {
+  var rng = random.new(seed)
+  releases = ["u", "v", "w", "x", "y", "z"].map(name => (name, random_record(edit rng, 2)))
+  detector = Detector(releases)
+  for (_, source) in releases {
+    value = value_near(edit rng, source)
+    var turns = List<Turn>()
+    detector.tree.walk(value, edit turns)
+    by_probe = detector.detect(value).eliminations.filter(each => each.stage is :probe)
+    expect by_probe.flat_map(each => each.versions).sorted()
+      == turns.flat_map(turn => turn.dropped).sorted()
   }
 }

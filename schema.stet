@@ -92,12 +92,14 @@ pub fn Schema.accepts(self, value: Value) -> Bool {
     :anything => true
     :one_of(options) => options.any(option => option.accepts(value))
     :list(each) => value is :list(items) and items.all(item => each.accepts(item))
-    :record(record) => value is :record(members)
-      and record.first_missing(members) is none
-      and members.all((key, member) => record.schema_of(key).accepts(member))
+    :record(record) => value is :record(members) and record.accepts(members)
     :bool | :integer | :number | :text | :constant(_) =>
       value is :scalar(scalar) and @accepts_scalar(scalar)
   }
+}
+
+internal inline fn Record.accepts(self, members: Map<Text, Value>) -> Bool {
+  @first_missing(members) is none and members.all((key, member) => @schema_of(key).accepts(member))
 }
 
 internal fn Schema.accepts_scalar(self, scalar: Scalar) -> Bool {

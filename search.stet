@@ -3,9 +3,23 @@
 
 import ./document { Value }
 import ./outcome { named_scalars, unnamed_scalars }
-import ./schema { Record, Schema, constants_in }
+import ./schema { Record, Schema, constants_in, satisfies }
 
-pub fn find_value(fits: [read Schema], misses: [read Schema]) -> Value? {
+pub fn example(fits: [read Schema], misses: [read Schema]) -> Value? {
+  claim if result is some(value) {
+    (every fit in fits { satisfies(value, fit) })
+      and every miss in misses { not satisfies(value, miss) }
+  }
+
+  value = try find_value(fits, misses)
+  if not fits.all(fit => fit.accepts(value)) or misses.any(miss => miss.accepts(value)) {
+    panic("the search found a value that isn't an example")
+  }
+
+  value
+}
+
+fn find_value(fits: [read Schema], misses: [read Schema]) -> Value? {
   // Most of a release's schema is the same as the last one's, so this saves most of the work.
   if misses.any(miss => fits.has(miss)) { return none }
 

@@ -1,4 +1,5 @@
-// Tells which of several schemas an unlabeled document follows.
+// Tells which of several schemas an unlabeled document follows, and names the versions that can't
+// be told apart.
 
 pub module
 
@@ -7,6 +8,7 @@ import ./document { Value, parse_json }
 import ./observation { Observation }
 import ./planning { plan }
 import ./schema { Schema, satisfies }
+import ./search { example }
 import ./tree { Tree, Turn, is_within }
 import ./trimming { trim }
 import ./validation { are_conclusive, are_fair_to, are_true_of, explain, objection_along }
@@ -27,12 +29,22 @@ pub data Elimination { versions: List<Text>, observations: List<Observation>, st
 // Whether a probe of the tree made the observations, or the validation that followed.
 pub type Stage = probe | validation
 
-pub type InvalidVersion = duplicate_name(Text)
+// Two versions that some documents don't tell apart. Each value is an example of such a document.
+pub data Overlap {
+  first: Text,
+  second: Text,
+  fits_both: Value,
+  only_first: Value?,  // This is none if every document of the first version fits the second too.
+  only_second: Value?,
+}
+
+pub type InvalidVersion = duplicate_name(Text) | impossible(Text)
 
 InvalidVersion is Shown {
   fn text(self) -> Text {
     match self {
       :duplicate_name(name) => "two versions are named {json.quote(name)}"
+      :impossible(name) => "no document can satisfy version {json.quote(name)}"
     }
   }
 }
@@ -51,6 +63,17 @@ Detection is Shown {
   }
 }
 
+Overlap is Shown {
+  fn text(self) -> Text {
+    match (@only_first, @only_second) {
+      (none, none) => "{@first} and {@second} have the same documents"
+      (none, some(_)) => "every document of {@first} fits {@second} too"
+      (some(_), none) => "every document of {@second} fits {@first} too"
+      (some(_), some(_)) => "{@first} and {@second} both fit {@fits_both}"
+    }
+  }
+}
+
 // Takes each release's name and schema. The tree has at most `probes_per_version` probes for each
 // release. Fewer leave more to validation, and never change which versions fit.
 pub fn Detector.new(releases: [(Str, Schema)], probes_per_version: u16 = 8) -> Detector
@@ -63,6 +86,7 @@ pub fn Detector.new(releases: [(Str, Schema)], probes_per_version: u16 = 8) -> D
   var versions = Map<Text, Schema>()
   for (name, schema) in releases {
     if versions.has(name) { fail :duplicate_name(name) }
+    if example([schema], []) is none { fail :impossible(name) }
     versions[name] = schema
   }
 
@@ -138,6 +162,65 @@ fn eliminate(
     some(index) => eliminations[index].versions.push(name)
     none => eliminations.push(Elimination { versions: [name], observations, stage })
   }
+}
+
+// Returns each group of versions that have exactly the same documents. No document can ever tell
+// the versions in a group apart.
+pub fn Detector.indistinguishable(self) -> List<List<Text>> {
+  var groups = List<List<Text>>()
+  for name, schema in @versions {
+    match groups.find_where(group => are_equivalent(@versions[group[0]], schema)) {
+      some(index) => groups[index].push(name)
+      none => groups.push([name])
+    }
+  }
+
+  groups.filter(group => group.size > 1)
+}
+
+fn are_equivalent(a: Schema, b: Schema) -> Bool {
+  example([a], [b]) is none and example([b], [a]) is none
+}
+
+// Returns each pair of versions that one document can fit. If there are none, `detect` never
+// returns more than one version.
+pub fn Detector.overlaps(self) -> List<Overlap> {
+  claim every overlap in result { has_true_examples(overlap, @versions) }
+
+  var overlaps = List<Overlap>()
+  for i in 0..@versions.size {
+    for j in i + 1..@versions.size {
+      a = @versions.value_at(i)
+      b = @versions.value_at(j)
+      fits_both = example([a, b], []) else continue
+      overlaps.push(Overlap {
+        first: @versions.key_at(i),
+        second: @versions.key_at(j),
+        fits_both,
+        only_first: example([a], [b]),
+        only_second: example([b], [a]),
+      })
+    }
+  }
+
+  overlaps
+}
+
+pub spec fn has_true_examples(overlap: Overlap, versions: Map<Text, Schema>) -> Bool {
+  first = versions.get(overlap.first) else return false
+  second = versions.get(overlap.second) else return false
+  satisfies(overlap.fits_both, first)
+    and satisfies(overlap.fits_both, second)
+    and (if overlap.only_first is some(only) {
+      satisfies(only, first) and not satisfies(only, second)
+    } else {
+      true
+    })
+    and (if overlap.only_second is some(only) {
+      satisfies(only, second) and not satisfies(only, first)
+    } else {
+      true
+    })
 }
 
 pub spec fn is_eliminated(name: Text, eliminations: [Elimination]) -> Bool {

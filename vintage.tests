@@ -1,6 +1,8 @@
 import random
 import ./samples { random_record, random_schema, value_near }
-import ./schema { exact_int, list_of, optional, record, required }
+import ./schema { exact_int, list_of, nothing, nullable, optional, record, required }
+
+const names = ["u", "v", "w", "x", "y", "z"]
 
 // Release 1.1 added optional tags, 2.0 made the author a record, and 3.0 at last has a number.
 fn notes() -> Detector {
@@ -13,6 +15,22 @@ fn notes() -> Detector {
     ("2.0", record([title, author, tags])),
     ("3.0", record([required("format", exact_int(3)), title, author, tags])),
   ])
+}
+
+// A detector refuses a schema that no document satisfies, so those are drawn again.
+fn random_releases(edit rng: random.Rng, count: Size, depth: Int) -> List<(Str, Schema)> {
+  var releases = List<(Str, Schema)>()
+  while releases.size < count {
+    schema = if rng.chance(0.7) {
+      random_record(edit rng, depth)
+    } else {
+      random_schema(edit rng, depth + 1)
+    }
+
+    if example([schema], []) is not none { releases.push((names[releases.size], schema)) }
+  }
+
+  releases
 }
 
 test "a document of each release is recognized" {
@@ -51,8 +69,8 @@ test "with no versions, nothing fits" {
 
 test "the fits keep their order, and each other version is eliminated once" (seed: u64) {
   var rng = random.new(seed)
-  names = ["u", "v", "w", "x", "y", "z"][..1 + rng.below(6)]
-  releases = names.map(name => (name, random_record(edit rng, 2)))
+  count = 1 + rng.below(6)
+  releases = random_releases(edit rng, count, depth: 2)
   detector = Detector(releases)
   for (_, source) in releases {
     value = value_near(edit rng, source)
@@ -60,7 +78,7 @@ test "the fits keep their order, and each other version is eliminated once" (see
     fitting = releases.filter(((_, schema)) => schema.accepts(value)).map(((name, _)) => name)
     eliminated = detection.eliminations.flat_map(each => each.versions)
     expect detection.fits.join(" ") == fitting.join(" ")
-    expect (detection.fits + eliminated).sorted().join(" ") == names.join(" ")
+    expect (detection.fits + eliminated).sorted().join(" ") == names[..count].join(" ")
   }
 }
 
@@ -86,7 +104,7 @@ test "a version is faulted for a record that it doesn't have, and not for what's
 
 test "the tree drops just the versions that its probes eliminate" (seed: u64) {
   var rng = random.new(seed)
-  releases = ["u", "v", "w", "x", "y", "z"].map(name => (name, random_record(edit rng, 2)))
+  releases = random_releases(edit rng, 6, depth: 2)
   detector = Detector(releases)
   for (_, source) in releases {
     value = value_near(edit rng, source)
@@ -96,4 +114,58 @@ test "the tree drops just the versions that its probes eliminate" (seed: u64) {
     expect by_probe.flat_map(each => each.versions).sorted()
       == turns.flat_map(turn => turn.dropped).sorted()
   }
+}
+
+test "a version that no document can satisfy is refused" {
+  expect Detector([("1", record([required("a", nothing)]))]) fails :impossible("1")
+}
+
+test "a release that only added an optional field overlaps the one before it" {
+  [overlap] = notes().overlaps() else panic("expected one overlap")
+  expect "{overlap}" == "every document of 1.0 fits 1.1 too"
+  expect "{overlap.fits_both}" == `{"title": "", "author": ""}`
+  expect overlap.only_second == parse_json(`{"title": "", "author": "", "tags": []}`)
+  expect notes().indistinguishable().is_empty()
+}
+
+test "versions are indistinguishable by their documents, and not by how their schemas are written" {
+  detector = Detector([
+    ("a", record([optional("x", nullable(:number))])),
+    ("b", list_of(:bool)),
+    ("c", record([optional("x", :number)])),
+    ("d", :one_of([record([]), record([required("x", nullable(:one_of([:integer, :number])))])])),
+    ("e", list_of(:one_of([:constant(:bool(true)), :constant(:bool(false))]))),
+    ("f", list_of(:text)),
+  ])
+
+  expect "{detector.indistinguishable()}" == "{[["a", "d"], ["b", "e"]]}"
+  expect detector.overlaps().map(overlap => "{overlap}") == [
+    "every document of c fits a too",
+    "a and d have the same documents",
+    "b and e have the same documents",
+    "b and f both fit []",
+    "every document of c fits d too",
+    "e and f both fit []",
+  ]
+}
+
+test "what's said of each pair of versions holds for the documents that are detected" (seed: u64) {
+  var rng = random.new(seed)
+  releases = random_releases(edit rng, 5, depth: 0)
+  detector = Detector(releases)
+  overlaps = detector.overlaps()
+  groups = detector.indistinguishable()
+  for (_, source) in releases {
+    fits = detector.detect(value_near(edit rng, source)).fits
+    both = overlaps.filter(overlap => fits.has(overlap.first) and fits.has(overlap.second))
+    expect both.size == fits.size * (fits.size - 1) / 2
+    expect groups.all(group => group.all(name => fits.has(name) == fits.has(group[0])))
+    for overlap in overlaps {
+      expect overlap.only_first is not none or fits.has(overlap.first) <= fits.has(overlap.second)
+      expect overlap.only_second is not none or fits.has(overlap.second) <= fits.has(overlap.first)
+    }
+  }
+
+  same = overlaps.filter(overlap => overlap.only_first is none and overlap.only_second is none)
+  expect same.size == groups.sum(group => group.size * (group.size - 1) / 2)
 }

@@ -1,5 +1,9 @@
+import random
 import ./document { parse_json }
-import ./schema { list_of, optional, record, required }
+import ./observation { Found }
+import ./samples { value_near }
+import ./schema { Field, list_of, nothing, optional, record, required }
+import ./search { example }
 import ./validation { explain }
 
 fn trimmed(schema: Schema, source: Str) -> Text {
@@ -27,4 +31,57 @@ test "observations that are only conclusive together are all kept" {
 test "an observation that another one implies is dropped" {
   either: Schema = :one_of([:text, record([required("a", :text)])])
   expect trimmed(either, `{"a": 1}`) == "$.a is 1"
+}
+
+// Alternatives that differ mostly in what they require, two levels deep.
+fn random_alternatives(edit rng: random.Rng, depth: Int) -> Schema {
+  :one_of(List.filled_by(1 + rng.below(3), _ => {
+    fields = ["a", "b", "c"].map(key => {
+      schema = if depth > 0 and key == "a" {
+        random_alternatives(edit rng, depth - 1)
+      } else {
+        [Schema.bool, Schema.anything][rng.below(2)]
+      }
+
+      if rng.chance(0.5) { required(key, schema) } else { optional(key, schema) }
+    })
+
+    record(fields, others: :anything)
+  }))
+}
+
+// Returns the schema of all the documents that have `found` at a path of keys.
+fn having(path: [Step], found: Found) -> Schema {
+  some(:key(key)) = path.first() else {
+    return match found {
+      :missing => nothing
+      :scalar(scalar) => :constant(scalar)
+      :list => list_of(:anything)
+      :record => record([], others: :anything)
+    }
+  }
+
+  is_required = path.size > 1 or found is not :missing
+  record([(key, Field { schema: having(path[1..], found), is_required })], others: :anything)
+}
+
+test "without any one observation, some document of the version would match the rest" (seed: u64) {
+  var rng = random.new(seed)
+  schema = random_alternatives(edit rng, 1)
+  for _ in 0..10 {
+    value = value_near(edit rng, schema)
+    if schema.accepts(value) { continue }
+    var observations = explain(schema, value)
+    trim(edit observations, schema)
+
+    facts = observations.map(each => having(each.path, each.found))
+    for left_out in 0..facts.size {
+      var fits: List<read Schema> = [schema]
+      for index, fact in facts {
+        if index != left_out { fits.push(fact) }
+      }
+
+      expect example(fits, []) is not none
+    }
+  }
 }

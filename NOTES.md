@@ -13,3 +13,13 @@
 4. Leaving out an optional field is never held against a version that allows it.
 5. Versions are called indistinguishable exactly when no document tells them apart.
 6. The tree stays short: a document never meets more probes than there are versions, less one.
+
+## Other rules
+- Numbers are compared by their exact values. So 1.0 and 1e2 are integers, and 3.0 matches the constant 3.
+- An optional field may be left out, but may be null only if its schema says so.
+- A JSON object that repeats a key is refused, and so is JSON that's nested more than 10,000 levels deep or is 1 GiB or more.
+- A record can't list a field twice.
+- `fits`, the groups and the overlaps keep the order in which the releases were given.
+- A version is eliminated for one reason, and not for all that's wrong with the document. Versions with the same reason, at the same stage, share an entry.
+- A probe looks at the first item of a list. Validation looks at them all.
+- Validation cites a missing field only if nothing that's present is at fault.

@@ -62,10 +62,6 @@ fn inside(step: Step, observations: [Observation]) -> List<Observation> {
 
   var inner = List<Observation>()
   for each in observations {
-    invariant every value: Value {
-      if are_true_of(observations, value) { describe_part(inner, value, step) }
-    }
-
     if each.path.first() == step and (each.path.size > 1 or each.found is not :missing) {
       inner.push(Observation { path: each.path[1..], found: each.found })
     }

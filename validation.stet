@@ -37,9 +37,7 @@ pub fn explain(schema: Schema, value: Value) -> List<Observation> {
 
   var best = List<Observation>()
   match (schema, value) {
-    (:one_of(options), :list(_) | :record(_)) => for index, option in options {
-      invariant every done in options[..index] { are_conclusive(best, done) }
-
+    (:one_of(options), :list(_) | :record(_)) => for option in options {
       add_new(edit best, explain(option, value))
     }
     (:list(each), :list(items)) => for index, item in items {
@@ -83,7 +81,6 @@ pub fn objection_along(path: [Step], schema: Schema, value: Value) -> Observatio
 
   spec var holder: Found = :missing
   for depth in 0..path.size + 1 {
-    invariant depth == 0 or is_found(value, path[..depth - 1], holder)
     invariant if depth > 0 and holder is :list | :record {
       may_hold(schema, path[..depth - 1], holder)
     }

@@ -211,16 +211,13 @@ pub spec fn has_true_examples(overlap: Overlap, versions: Map<Text, Schema>) -> 
   second = versions.get(overlap.second) else return false
   satisfies(overlap.fits_both, first)
     and satisfies(overlap.fits_both, second)
-    and (if overlap.only_first is some(only) {
-      satisfies(only, first) and not satisfies(only, second)
-    } else {
-      true
-    })
-    and (if overlap.only_second is some(only) {
-      satisfies(only, second) and not satisfies(only, first)
-    } else {
-      true
-    })
+    and fits_only(overlap.only_first, first, second)
+    and fits_only(overlap.only_second, second, first)
+}
+
+spec fn fits_only(document: Value?, fit: Schema, miss: Schema) -> Bool {
+  value = document else return true
+  satisfies(value, fit) and not satisfies(value, miss)
 }
 
 pub spec fn is_eliminated(name: Text, eliminations: [Elimination]) -> Bool {

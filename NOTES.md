@@ -5,6 +5,7 @@
 - **What is a record schema?** Here it's what the spec's three kinds of evidence can see: required and optional fields, types, constants, lists and alternatives. It has no ranges or patterns, and can't refer to itself.
 - **May a record have keys that its schema doesn't list?** Here it may not, unless the schema says so. Otherwise a key's presence could never count against the releases from before it was added.
 - **When can't versions be told apart?** It could mean that no document separates them, or that some document fits both. Both are reported, separately.
+- **What is half a surrogate pair, such as `"\ud800"`?** Text can't hold one, and as U+FFFD it would match constants and keys that it doesn't equal. So here the document is refused, even if no schema looks at that string. A caller who prefers U+FFFD can pass the source through `json.make_strict` first.
 
 ## Rules that must always hold
 1. A version that my document satisfies is never eliminated, and when several fit, I get them all.
@@ -17,7 +18,7 @@
 ## Other rules
 - Numbers are compared by their exact values. So 1.0 and 1e2 are integers, and 3.0 matches the constant 3.
 - An optional field may be left out, but may be null only if its schema says so.
-- A JSON object that repeats a key is refused, and so is JSON that's nested more than 10,000 levels deep or is 1 GiB or more.
+- A JSON object that repeats a key is refused, and so is JSON that's nested more than 10,000 levels deep, is 1 GiB or more, or isn't UTF-8.
 - A record can't list a field twice.
 - `fits`, the groups and the overlaps keep the order in which the releases were given.
 - A version is eliminated for one reason, and not for all that's wrong with the document. Versions with the same reason, at the same stage, share an entry.

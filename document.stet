@@ -61,24 +61,42 @@ fn is_whole(spelling: Str) -> Bool {
 // This is as deep as the JSON library can read.
 const deepest_json = 10_000
 
-// Reads a JSON document. An object that repeats a key is refused, since readers disagree about
-// which value counts, and so would the versions that it seemed to fit.
+// Reads a JSON document. It's refused if an object repeats a key, or a string has half a surrogate
+// pair. Readers disagree about what those mean, and so would the versions that it seemed to fit.
+// To read each half as U+FFFD instead, pass the source through `json.make_strict` first.
 pub fn parse_json(source: [u8]) -> Value fails json.Error {
-  from_json(json.parse_with(source, json.Options { max_depth: deepest_json }).root())
+  claim if json.has_lone_surrogate(source) { fails }
+
+  // This comes first, or two keys that only differ in such halves would be called a repeat.
+  refuse_lone_surrogates(source)
+  convert(json.parse_with(source, json.Options { max_depth: deepest_json }).root())
 }
 
-// Converts JSON that's already parsed, or a part of it. For a `json.Tree`, pass its `root()`.
+// Converts JSON that's already parsed, or a part of it, and refuses what `parse_json` does. For a
+// `json.Tree`, pass its `root()`. A Tree has already turned half a surrogate pair into U+FFFD.
 pub fn from_json(node: json.Node) -> Value fails json.Error {
+  refuse_lone_surrogates(node.json())
+  if node.has_duplicate_names() { fail node.error("has an object that repeats a key") }
+  convert(node)
+}
+
+fn refuse_lone_surrogates(source: [u8]) fails json.Error {
+  if json.has_lone_surrogate(source) {
+    fail json.Error { path: "", reason: "a string has half a surrogate pair" }
+  }
+}
+
+fn convert(node: json.Node) -> Value fails json.Error {
   // allow(may-not-terminate): each call is given a part of its caller's node.
   match node.value() {
     :null => :scalar(:null)
     :bool(flag) => :scalar(:bool(flag))
     :number(source) => :scalar(:number(Number.parse(source) else fail node.error("isn't a number")))
     :text(text) => :scalar(:text(text))
-    :list(items) => :list(items.map(item => from_json(item)))
+    :list(items) => :list(items.map(item => convert(item)))
     :object(entries) => {
       var members = Map<Text, Value>()
-      for entry in entries { members[entry.name] = from_json(entry.value) }
+      for entry in entries { members[entry.name] = convert(entry.value) }
       :record(members)
     }
     :missing => fail node.error("is missing")

@@ -1,5 +1,10 @@
 fn number(source: Str) -> Number { Number.parse(source) else panic("not a number") }
 
+fn refusal(read: fn() -> Value fails json.Error) -> Text {
+  value = read() catch e { return "{e.reason}" }
+  "read as {value}"
+}
+
 test "a document is shown as the JSON that it was read from" {
   source = `{"name": "a \"b\"", "sizes": [1, 2.5, null, true], "extra": {}}`
   expect "{parse_json(source)}" == source
@@ -39,6 +44,44 @@ test "only a JSON number is a Number" {
 
 test "broken JSON and repeated keys are refused" {
   expect parse_json(each("", "[1,", `{"a": 1, "a": 2}`)) fails json.Error { .. }
+}
+
+test "half a surrogate pair is refused for what it is, in a value or a key" {
+  source = each(
+    `"\ud800"`,
+    `["a\uDC00b"]`,
+    `"\ude00\ud83d"`,
+    `"\ud83d\ud83d\ude00"`,
+    `"\\\ud800"`,
+    `{"\ud800": 1}`,
+    `{"\ud800": 1, "\ud801": 2}`,
+  )
+
+  parsed = json.parse_with(source, json.Options { allow_duplicates: true })
+  expect refusal(() => parse_json(source)) == "a string has half a surrogate pair"
+  expect refusal(() => from_json(parsed.root())) == "a string has half a surrogate pair"
+}
+
+test "a whole pair, U+FFFD itself and an escaped backslash are read" {
+  expect parse_json(`"\ud83d\ude00"`) == :scalar(:text("😀"))
+  expect parse_json(each(`"\ufffd"`, "\"\u{fffd}\"")) == :scalar(:text("\u{fffd}"))
+  expect parse_json(`"\\ud800"`) == :scalar(:text(`\ud800`))
+}
+
+test "a caller can choose to read half a pair as U+FFFD" {
+  expect parse_json(json.make_strict(`"\ud800"`, :null)) == :scalar(:text("\u{fffd}"))
+}
+
+test "bytes that aren't UTF-8 are refused" {
+  expect parse_json(['"', 0xff, '"']) fails json.Error { .. }
+  expect parse_json(['"', 0xed, 0xa0, 0x80, '"']) fails json.Error { .. }
+}
+
+test "a repeated key is refused however it's spelled, and whoever parsed it" {
+  source = each(`{"a": 1, "a": 2}`, `[{"b": {"a": 1, "\u0061": 1}}]`)
+  parsed = json.parse_with(source, json.Options { allow_duplicates: true })
+  expect parse_json(source) fails json.Error { cause: :duplicate_name, .. }
+  expect refusal(() => from_json(parsed.root())) == "has an object that repeats a key"
 }
 
 test "a document may be nested 10,000 levels deep" {

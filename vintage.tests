@@ -1,6 +1,6 @@
 import random
 import ./samples { random_record, random_schema, value_near }
-import ./schema { exact_int, list_of, nothing, nullable, optional, record, required }
+import ./schema { exact_int, exact_text, list_of, nothing, nullable, optional, record, required }
 
 const names = ["u", "v", "w", "x", "y", "z"]
 
@@ -57,6 +57,12 @@ test "the last candidate is still validated in full" {
 
 test "broken JSON is a failure, and not a document that fits nothing" {
   expect notes().detect_json("[") fails json.Error { .. }
+}
+
+test "half a surrogate pair isn't taken for the constant U+FFFD" {
+  detector = Detector([("1", exact_text("\u{fffd}"))])
+  expect detector.detect_json(`"\ud800"`) fails json.Error { .. }
+  expect detector.detect_json(`"\ufffd"`).fits == ["1"]
 }
 
 test "two versions can't share a name" {

@@ -16,9 +16,41 @@ test "any JSON reads back from how it's shown" (sample: json.Sample) {
   expect parse_json("{value}") == value
 }
 
+// Showing and reading could share a mistake, so this asks the JSON library what the source holds.
+test "reading loses nothing of any JSON" (sample: json.Sample) {
+  source = json.encode(sample.tree())
+  expect json.normalize("{parse_json(source)}") == json.normalize(source)
+}
+
+// Writes `digits` times ten to the `power`, with some more zeros, and the point moved left.
+fn spelled(digits: Int, power: Int, zeros: Int, places: Int) -> Text {
+  all = "{digits.abs()}{"0".repeat(zeros)}".pad_start(places + 1, '0')
+  fraction = if places > 0 { ".{all[all.size - places..]}" } else { "" }
+  exponent = power - zeros + places
+  unsigned = "{all[..all.size - places]}{fraction}" + if exponent == 0 { "" } else { "e{exponent}" }
+  if digits < 0 { "-{unsigned}" } else { unsigned }
+}
+
+// The powers cross the points where an Int ends, and where a spelling gains an exponent.
+test "a number's value decides what it equals and whether it's an integer" {
+  var seen = Set<Number>()
+  for digits in [1, -1, 25, -301, Int.max_value(), -Int.max_value()] {
+    for power in -30..=30 {
+      plain = number(spelled(digits, power, 0, 0))
+      expect plain.is_integer == (power >= 0) and not seen.has(plain)
+      seen.add(plain)
+      for zeros in [0, 1, max(power, 0), 25] {
+        expect [0, 1, 2, 40].all(places => number(spelled(digits, power, zeros, places)) == plain)
+      }
+    }
+  }
+}
+
 test "numbers are equal when their values are" {
   expect number(each("1", "1.0", "10e-1", "0.1E+1")) == Number.from_int(1)
   expect number(each("0", "-0", "-0.0", "0e99")) == Number.from_int(0)
+  expect number("-9223372036854775808.0") == Number.from_int(Int.min_value())
+  expect number("10e99999999999999999999998") == number("1e99999999999999999999999")
   expect number("9007199254740993") != number("9007199254740992")
 }
 

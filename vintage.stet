@@ -95,6 +95,11 @@ pub fn Detector.new(releases: [(Str, Schema)], probes_per_version: u16 = 8) -> D
 
 // Fails only if `source` can't be read. A document that fits no version has empty `fits`.
 pub fn Detector.detect_json(self, source: [u8]) -> Detection fails json.Error {
+  // So all that's claimed of `detect` holds for the document that was read.
+  claim if parse_json(source) returns document { succeeds and result == @detect(document) }
+  claim if parse_json(source) fails { fails }
+  claim if json.has_lone_surrogate(source) { fails }
+
   @detect(parse_json(source))
 }
 

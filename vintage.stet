@@ -116,6 +116,16 @@ pub fn Detector.detect(self, document: Value) -> Detection {
 
   claim every each in result.eliminations { is_justified(each, @versions, document) }
 
+  // Each version is named once, and nothing else is.
+  claim every name: Text {
+    result.fits.count_of(name) + times_eliminated(name, result.eliminations)
+      == Int(@versions.has(name))
+  }
+
+  // The fits keep the order of the versions.
+  claim result.fits
+    == @versions.entry_list().filter(each => satisfies(document, each.value)).map(each => each.key)
+
   var eliminations = List<Elimination>(), fits = List<Text>()
   dropped = @probe(document, edit eliminations)
   for name, schema in @versions {
@@ -138,13 +148,18 @@ pub fn Detector.detect(self, document: Value) -> Detection {
 fn Detector.probe(self, document: Value, edit eliminations: List<Elimination>) -> Set<Text> {
   proved require eliminations.is_empty()
   claim every name: Text { result.has(name) == is_eliminated(name, eliminations) }
+  claim every name: Text {
+    times_eliminated(name, eliminations) == Int(result.has(name))
+  }
+
   claim every each in eliminations { is_justified(each, @versions, document) }
 
   var turns = List<Turn>(), dropped = Set<Text>()
   @tree.walk(document, edit turns)
   for turn in turns {
     for name in turn.dropped {
-      if @versions.get(name) is some(schema)
+      if not dropped.has(name)
+          and @versions.get(name) is some(schema)
           and objection_along(turn.path, schema, document) is some(objection) {
         eliminate(edit eliminations, name, [objection], :probe)
         dropped.add(name)
@@ -163,6 +178,15 @@ fn eliminate(
   observations: [Observation],
   stage: Stage,
 ) {
+  claim every other: Text {
+    times_eliminated(other, eliminations)
+      == times_eliminated(other, old eliminations) + Int(other == name)
+  }
+
+  claim every other: Text {
+    is_eliminated(other, eliminations) == (other == name or is_eliminated(other, old eliminations))
+  }
+
   match eliminations.find_where(each => each.stage == stage and each.observations == observations) {
     some(index) => eliminations[index].versions.push(name)
     none => eliminations.push(Elimination { versions: [name], observations, stage })
@@ -229,6 +253,10 @@ pub spec fn is_eliminated(name: Text, eliminations: [Elimination]) -> Bool {
   any each in eliminations { each.versions.has(name) }
 }
 
+pub spec fn times_eliminated(name: Text, eliminations: [Elimination]) -> Int {
+  eliminations.sum(each => each.versions.count_of(name))
+}
+
 // The observations are true of the document, they're enough to rule out each version that's named,
 // and they call a field missing only if that version requires it.
 pub spec fn is_justified(
@@ -237,7 +265,8 @@ pub spec fn is_justified(
   document: Value,
 ) -> Bool {
   observations = elimination.observations
-  not observations.is_empty()
+  not elimination.versions.is_empty()
+    and not observations.is_empty()
     and are_true_of(observations, document)
     and every name in elimination.versions {
       versions.get(name) is some(schema)

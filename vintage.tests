@@ -122,6 +122,15 @@ test "the tree drops just the versions that its probes eliminate" (seed: u64) {
   }
 }
 
+test "a faulty tree neither loses a version nor names one twice" {
+  detector = Detector([("a", Schema.text), ("b", Schema.bool)])
+  faulty = Tree { ..detector.tree, candidates: ["b", "a", "b", "c"] }
+  expect "{Detector { ..detector, tree: faulty }.detect_json(`""`)}" == """
+    fits a
+      not b: $ is ""
+    """
+}
+
 test "a version that no document can satisfy is refused" {
   expect Detector([("1", record([required("a", nothing)]))]) fails :impossible("1")
 }

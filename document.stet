@@ -39,6 +39,8 @@ pub Number is Equal
 
 pub fn Number.from_int(n: Int) -> Number { Number { spelling: "{n}", is_integer: true } }
 
+internal fn Number.half_past(n: Size) -> Number { Number { spelling: "{n}.5", is_integer: false } }
+
 // Reads a number as JSON writes it, or returns none if `source` isn't one.
 pub fn Number.parse(source: Str) -> Number? {
   written = try json.Number.of(source)

@@ -58,6 +58,10 @@ test "an Int has the same spelling however it's written" (n: Int) {
   expect number("{n}.0") == Number.from_int(n)
 }
 
+test "a half has the spelling that it's read with" (n: Size) {
+  expect number("{n}.50") == Number.half_past(n)
+}
+
 test "a whole number is an integer, however large" {
   source = each("-3", "2.00", "1.5e1", "1.5e30", "123456789012345678901234567890")
   expect number(source).is_integer

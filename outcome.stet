@@ -33,23 +33,34 @@ internal fn kind_of(found: Found) -> Kind? {
 
 // Returns the constants, and null, true and false.
 internal fn named_scalars(constants: Set<Scalar>) -> List<Scalar> {
+  claim every scalar: Scalar {
+    result.has(scalar) == (constants.has(scalar) or scalar is :null | :bool(_))
+  }
+
   constants.union(Set.of<Scalar>([:null, :bool(true), :bool(false)])).keys()
 }
 
 // Returns an integer, a fraction and a text that aren't among the constants. To a schema that names
 // no other constants, each is as good as any other value of its kind.
 internal fn unnamed_scalars(constants: Set<Scalar>) -> List<Scalar> {
+  claim result is [:number(integer), :number(fraction), :text(_)]
+    and integer.is_integer
+    and not fraction.is_integer
+
+  claim every scalar in result { not constants.has(scalar) }
+
   [
     first_outside(constants, n => :number(Number.from_int(n))),
-    first_outside(constants, n => :number(Number.parse("{n}.5") else panic("that's a number"))),
+    first_outside(constants, n => :number(Number.half_past(n))),
     first_outside(constants, n => :text(if n == 0 { "" } else { "{n}" })),
   ]
 }
 
-fn first_outside(constants: Set<Scalar>, nth: fn(Int) -> Scalar) -> Scalar {
-  for n in 0..constants.size {
-    if not constants.has(nth(n)) { return nth(n) }
+fn first_outside(constants: Set<Scalar>, nth: fn(Size) -> Scalar) -> Scalar {
+  for n in 0..constants.size + 1 {
+    scalar = nth(n)
+    if not constants.has(scalar) { return scalar }
   }
 
-  nth(constants.size)
+  panic("more scalars were tried than there are constants")
 }

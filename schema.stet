@@ -134,9 +134,25 @@ internal fn Record.requires(self, key: Str) -> Bool {
   @fields.get(key) is some(field) and field.is_required
 }
 
-// Adds the schema's alternatives, none of which is a :one_of.
+// The schema's alternatives, with nested ones flattened.
+internal spec fn alternatives(schema: Schema) -> [Schema] {
+  claim every option in result { option is not :one_of(_) }
+  claim every value: Value { satisfies(value, schema) == satisfies_any(value, result) }
+
+  if schema is :one_of(options) {
+    options.flat_map(option => alternatives(option))
+  } else {
+    [schema]
+  }
+}
+
+internal spec fn satisfies_any(value: Value, schemas: [Schema]) -> Bool {
+  any schema in schemas { satisfies(value, schema) }
+}
+
 internal fn Schema.add_options(self, edit options: List<read Schema>) {
   from self
+  claim identical(options, old options + alternatives(self))
 
   match self {
     :one_of(inner) => for option in inner { option.add_options(edit options) }
@@ -145,5 +161,55 @@ internal fn Schema.add_options(self, edit options: List<read Schema>) {
 }
 
 internal fn constants_in(options: [read Schema]) -> Set<Scalar> {
+  claim every option in options {
+    if option is :constant(scalar) { result.has(scalar) }
+  }
+
   Set.of(options.filter_map(option => if option is :constant(scalar) { scalar } else { none }))
+}
+
+pub spec fn have_same_documents(a: Schema, b: Schema) -> Bool {
+  every value: Value { satisfies(value, a) == satisfies(value, b) }
+}
+
+// This is `==`, written out so that a proof can follow it through a record's fields.
+internal fn Schema.is_written_like(self, other: Schema) -> Bool {
+  claim if result { have_same_documents(self, other) }
+
+  match (self, other) {
+    (:anything, :anything) | (:bool, :bool) | (:text, :text) => true
+    (:integer, :integer) | (:number, :number) => true
+    (:constant(a), :constant(b)) => a == b
+    (:list(a), :list(b)) => a.is_written_like(b)
+    (:record(a), :record(b)) => a.is_written_like(b)
+    (:one_of(a), :one_of(b)) => {
+      if a.size != b.size { return false }
+      for index, option in a {
+        if not option.is_written_like(b[index]) { return false }
+      }
+
+      true
+    }
+    else => false
+  }
+}
+
+fn Record.is_written_like(self, other: Record) -> Bool {
+  claim if result {
+    every key: Text {
+      @requires(key) == other.requires(key)
+        and have_same_documents(@schema_of(key), other.schema_of(key))
+    }
+  }
+
+  if @fields.size != other.fields.size or not @others.is_written_like(other.others) { return false }
+  for key, field in @fields {
+    twin = other.fields.get(key) else return false
+    if field.is_required != twin.is_required or not field.schema.is_written_like(twin.schema) {
+      return false
+    }
+  }
+
+  proof pigeonhole(@fields.keys(), key => key, other.fields.keys())
+  true
 }

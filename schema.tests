@@ -1,4 +1,6 @@
+import random
 import ./document { parse_json }
+import ./samples { random_schema }
 
 fn Schema.takes(self, source: Str) -> Bool { @accepts(parse_json(source)) }
 
@@ -47,4 +49,15 @@ test "a record has no other keys unless it says what they hold" {
 
 test "a field can't be listed twice" {
   expect record([required("a", :text), optional("a", :bool)]) fails DuplicateField { name: "a" }
+}
+
+test "schemas are written alike when they're equal" (seed: u64) {
+  var rng = random.new(seed)
+  schemas = List.filled_by(12, _ => random_schema(edit rng, 2))
+  expect schemas.all(a => schemas.all(b => a.is_written_like(b) == (a == b)))
+}
+
+test "the order of a record's fields doesn't count in how it's written" {
+  fields = [required("a", :text), optional("b", :bool)]
+  expect record(fields).is_written_like(record(fields.reversed()))
 }

@@ -1,9 +1,14 @@
 // Searches for a value that satisfies some schemas and none of some others. The search is complete,
 // so finding nothing means that there's no such value.
 
-import ./document { Value }
+import ./document { Scalar, Value }
 import ./outcome { named_scalars, unnamed_scalars }
-import ./schema { Record, Schema, constants_in, satisfies }
+import ./schema { Record, Schema, alternatives, constants_in, satisfies }
+
+pub spec fn is_example(value: Value, fits: [Schema], misses: [Schema]) -> Bool {
+  (every fit in fits { satisfies(value, fit) })
+    and every miss in misses { not satisfies(value, miss) }
+}
 
 pub fn example(fits: [read Schema], misses: [read Schema]) -> Value? {
   claim if result is some(value) {
@@ -21,18 +26,12 @@ pub fn example(fits: [read Schema], misses: [read Schema]) -> Value? {
 
 fn find_value(fits: [read Schema], misses: [read Schema]) -> Value? {
   // Most of a release's schema is the same as the last one's, so this saves most of the work.
-  if misses.any(miss => fits.has(miss)) { return none }
+  if misses.any(miss => fits.any(fit => fit.is_written_like(miss))) { return none }
 
   missed = options_of(misses)
   if missed.any(miss => miss is :anything) { return none }
 
-  constants = constants_in(options_of(fits) + missed)
-  for scalar in unnamed_scalars(constants) + named_scalars(constants) {
-    if fits.all(fit => fit.accepts_scalar(scalar))
-        and not missed.any(miss => miss.accepts_scalar(scalar)) {
-      return :scalar(scalar)
-    }
-  }
+  if find_scalar(fits, missed) is some(scalar) { return :scalar(scalar) }
 
   for choice in container_choices(fits) {
     items = items_of(choice)
@@ -51,7 +50,59 @@ fn find_value(fits: [read Schema], misses: [read Schema]) -> Value? {
   none
 }
 
+// Tries each scalar that a schema names, and one of each kind to stand for all the others.
+fn find_scalar(fits: [read Schema], misses: [read Schema]) -> Scalar? {
+  claim if result is some(scalar) { is_example(:scalar(scalar), fits, misses) }
+  claim if result is none {
+    every scalar: Scalar { not is_example(:scalar(scalar), fits, misses) }
+  }
+
+  constants = constants_in(options_of(fits + misses))
+  candidates = unnamed_scalars(constants) + named_scalars(constants)
+  prove every scalar: Scalar {
+    if is_example(:scalar(scalar), fits, misses) {
+      any candidate in candidates { is_example(:scalar(candidate), fits, misses) }
+    }
+  } by {
+    if not candidates.has(scalar) {
+      stand_in = candidates[if scalar is :number(number) { Int(not number.is_integer) } else { 2 }]
+      prove every schema in fits + misses {
+        satisfies(:scalar(scalar), schema) == satisfies(:scalar(stand_in), schema)
+      } by {
+        unnamed_scalars_are_alike(scalar, stand_in, schema)
+      }
+
+      prove is_example(:scalar(stand_in), fits, misses)
+    }
+  }
+
+  for scalar in candidates {
+    if fits.all(fit => fit.accepts_scalar(scalar))
+        and not misses.any(miss => miss.accepts_scalar(scalar)) {
+      return scalar
+    }
+  }
+
+  none
+}
+
+proof fn unnamed_scalars_are_alike(a: Scalar, b: Scalar, schema: Schema) {
+  require match (a, b) {
+    (:number(x), :number(y)) => x.is_integer == y.is_integer
+    (:text(_), :text(_)) => true
+    else => false
+  }
+
+  require every option in alternatives(schema) {
+    if option is :constant(constant) { constant != a and constant != b }
+  }
+
+  claim satisfies(:scalar(a), schema) == satisfies(:scalar(b), schema)
+}
+
 fn options_of(schemas: [read Schema]) -> List<read Schema> {
+  claim identical(result, schemas.flat_map(schema => alternatives(schema)))
+
   var options = List<read Schema>()
   for schema in schemas { schema.add_options(edit options) }
   options

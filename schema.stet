@@ -85,9 +85,26 @@ pub spec fn satisfies(value: Value, schema: Schema) -> Bool {
   }
 }
 
+// The same for a record, one key at a time.
+internal spec fn satisfies_record(members: Map<Text, Value>, record: Record) -> Bool {
+  every key: Text { is_right_at(key, members, record) }
+}
+
+internal spec fn is_right_at(key: Text, members: Map<Text, Value>, record: Record) -> Bool {
+  member = members.get(key) else return not record.requires(key)
+  satisfies(member, record.schema_of(key))
+}
+
+internal proof fn records_go_by_keys(value: Value, schema: Schema) {
+  claim if schema is :record(record) {
+    satisfies(value, schema) == (value is :record(members) and satisfies_record(members, record))
+  }
+}
+
 pub fn Schema.accepts(self, value: Value) -> Bool {
   claim result == satisfies(value, self)
 
+  proof records_go_by_keys(value, self)
   match self {
     :anything => true
     :one_of(options) => options.any(option => option.accepts(value))
@@ -98,8 +115,20 @@ pub fn Schema.accepts(self, value: Value) -> Bool {
   }
 }
 
-internal inline fn Record.accepts(self, members: Map<Text, Value>) -> Bool {
-  @first_missing(members) is none and members.all((key, member) => @schema_of(key).accepts(member))
+internal fn Record.accepts(self, members: Map<Text, Value>) -> Bool {
+  claim result == satisfies_record(members, self)
+
+  if @first_missing(members) is some(key) {
+    prove not is_right_at(key, members, self)
+    return false
+  }
+
+  for key, member in members {
+    prove is_right_at(key, members, self) == satisfies(member, @schema_of(key))
+    if not @schema_of(key).accepts(member) { return false }
+  }
+
+  true
 }
 
 internal fn Schema.accepts_scalar(self, scalar: Scalar) -> Bool {
@@ -123,6 +152,11 @@ internal fn Record.schema_of(self, key: Str) -> read Schema {
 
 // Returns the first required key that isn't among the members.
 internal fn Record.first_missing(self, members: Map<Text, Value>) -> Str? {
+  claim if result is some(key) { @requires(key) and not members.has(key) }
+  claim if result is none {
+    every key: Text { not @requires(key) or members.has(key) }
+  }
+
   for key, field in @fields {
     if field.is_required and not members.has(key) { return key }
   }

@@ -3,28 +3,25 @@
 
 import ./document { Scalar, Value }
 import ./outcome { named_scalars, unnamed_scalars }
-import ./schema { Record, Schema, alternatives, constants_in, satisfies }
+import ./schema {
+  Record, Schema, alternatives, constants_in, is_right_at, records_go_by_keys, satisfies,
+  satisfies_any, satisfies_record,
+}
 
 pub spec fn is_example(value: Value, fits: [Schema], misses: [Schema]) -> Bool {
-  (every fit in fits { satisfies(value, fit) })
-    and every miss in misses { not satisfies(value, miss) }
+  satisfies_all(value, fits) and not satisfies_any(value, misses)
+}
+
+spec fn satisfies_all(value: Value, schemas: [Schema]) -> Bool {
+  every schema in schemas { satisfies(value, schema) }
 }
 
 pub fn example(fits: [read Schema], misses: [read Schema]) -> Value? {
-  claim if result is some(value) {
-    (every fit in fits { satisfies(value, fit) })
-      and every miss in misses { not satisfies(value, miss) }
+  claim if result is some(value) { is_example(value, fits, misses) }
+  claim if result is none {
+    every value: Value { not is_example(value, fits, misses) }
   }
 
-  value = try find_value(fits, misses)
-  if not fits.all(fit => fit.accepts(value)) or misses.any(miss => miss.accepts(value)) {
-    panic("the search found a value that isn't an example")
-  }
-
-  value
-}
-
-fn find_value(fits: [read Schema], misses: [read Schema]) -> Value? {
   // Most of a release's schema is the same as the last one's, so this saves most of the work.
   if misses.any(miss => fits.any(fit => fit.is_written_like(miss))) { return none }
 
@@ -34,20 +31,50 @@ fn find_value(fits: [read Schema], misses: [read Schema]) -> Value? {
   if find_scalar(fits, missed) is some(scalar) { return :scalar(scalar) }
 
   for choice in container_choices(fits) {
-    items = items_of(choice)
-
     // allow(may-not-terminate): a call either goes into the schemas' parts, or breaks another miss.
-    if items.size == choice.size and find_list(items, items_of(missed)) is some(list) {
-      return list
-    }
-
-    records = records_of(choice)
-    if records.size == choice.size and find_record(records, records_of(missed)) is some(record) {
-      return record
-    }
+    if find_container(choice, missed) is some(value) { return value }
   }
 
   none
+}
+
+fn find_container(fits: [read Schema], misses: [read Schema]) -> Value? {
+  proved require every fit in fits { fit is :list(_) | :record(_) }
+  proved require every miss in misses { miss is not :anything | :one_of(_) }
+  claim if result is some(value) { value is not :scalar(_) and is_example(value, fits, misses) }
+  claim if result is none {
+    every value: Value { value is :scalar(_) or not is_example(value, fits, misses) }
+  }
+
+  items = items_of(fits)
+  missed_items = items_of(misses)
+  prove every value: Value {
+    if value is :list(_) {
+      is_example(value, fits, misses)
+        == (items.size == fits.size and is_list_example(value, items, missed_items))
+    }
+  }
+
+  if items.size == fits.size and find_list(items, missed_items) is some(list) { return list }
+
+  records = records_of(fits)
+  missed_records = records_of(misses)
+  prove every value: Value {
+    if value is :record(_) {
+      is_example(value, fits, misses)
+        == (records.size == fits.size and is_record_example(value, records, missed_records))
+    }
+  } by {
+    prove every schema in fits + misses {
+      if schema is :record(record) and value is :record(members) {
+        satisfies(value, schema) == satisfies_record(members, record)
+      }
+    } by {
+      records_go_by_keys(value, schema)
+    }
+  }
+
+  if records.size == fits.size { find_record(records, missed_records) } else { none }
 }
 
 // Tries each scalar that a schema names, and one of each kind to stand for all the others.
@@ -102,6 +129,10 @@ proof fn unnamed_scalars_are_alike(a: Scalar, b: Scalar, schema: Schema) {
 
 fn options_of(schemas: [read Schema]) -> List<read Schema> {
   claim identical(result, schemas.flat_map(schema => alternatives(schema)))
+  claim every option in result { option is not :one_of(_) }
+  claim every value: Value {
+    satisfies_any(value, result) == satisfies_any(value, schemas)
+  }
 
   var options = List<read Schema>()
   for schema in schemas { schema.add_options(edit options) }
@@ -110,18 +141,88 @@ fn options_of(schemas: [read Schema]) -> List<read Schema> {
 
 // Returns each way to choose a list or a record from every schema that doesn't allow anything.
 fn container_choices(schemas: [read Schema]) -> List<List<read Schema>> {
+  claim every choice in result {
+    every schema in choice { schema is :list(_) | :record(_) }
+  }
+
+  claim every value: Value {
+    if value is not :scalar(_) {
+      satisfies_all(value, schemas) == satisfies_a_choice(value, result)
+    }
+  }
+
   var choices: List<List<read Schema>> = [[]]
-  for schema in schemas {
+  for index, schema in schemas {
+    invariant every value: Value {
+      if value is not :scalar(_) {
+        satisfies_all(value, schemas[..index]) == satisfies_a_choice(value, choices)
+      }
+    }
+
     options = options_of([schema])
     if options.any(option => option is :anything) { continue }
     containers = options.filter(option => option is :list(_) | :record(_))
-    choices = choices.flat_map(choice => containers.map(container => choice + [container]))
+    prove every value: Value {
+      if value is not :scalar(_) { satisfies_any(value, containers) == satisfies(value, schema) }
+    }
+
+    choices = extended(choices, containers)
   }
 
   choices
 }
 
+// Returns each of the choices with each of the options added.
+fn extended(choices: [List<read Schema>], options: [read Schema]) -> List<List<read Schema>> {
+  claim every value: Value {
+    satisfies_a_choice(value, result)
+      == (satisfies_a_choice(value, choices) and satisfies_any(value, options))
+  }
+
+  claim every longer in result {
+    any choice in choices {
+      any option in options { identical(longer, choice + [option]) }
+    }
+  }
+
+  var all = List<List<read Schema>>()
+  for i, choice in choices {
+    invariant every value: Value {
+      satisfies_a_choice(value, all)
+        == (satisfies_a_choice(value, choices[..i]) and satisfies_any(value, options))
+    }
+
+    spec before = all
+    for j, option in options {
+      invariant every value: Value {
+        satisfies_a_choice(value, all)
+          == (satisfies_a_choice(value, before)
+            or (satisfies_all(value, choice) and satisfies_any(value, options[..j])))
+      }
+
+      all.push(choice + [option])
+    }
+  }
+
+  all
+}
+
+spec fn satisfies_a_choice(value: Value, choices: [List<Schema>]) -> Bool {
+  any choice in choices { satisfies_all(value, choice) }
+}
+
 fn items_of(schemas: [read Schema]) -> List<read Schema> {
+  claim result.size == schemas.count(schema => schema is :list(_))
+  claim every schema in schemas {
+    if schema is :list(each) {
+      any item in result { identical(item, each.value) }
+    }
+  }
+
+  claim every item in result {
+    any schema in schemas { schema is :list(each) and identical(item, each.value) }
+  }
+
   var items = List<read Schema>()
   for schema in schemas {
     if schema is :list(each) { items.push(each) }
@@ -131,6 +232,17 @@ fn items_of(schemas: [read Schema]) -> List<read Schema> {
 }
 
 fn records_of(schemas: [read Schema]) -> List<read Record> {
+  claim result.size == schemas.count(schema => schema is :record(_))
+  claim every schema in schemas {
+    if schema is :record(each) {
+      any item in result { identical(item, each.value) }
+    }
+  }
+
+  claim every item in result {
+    any schema in schemas { schema is :record(each) and identical(item, each.value) }
+  }
+
   var records = List<read Record>()
   for schema in schemas {
     if schema is :record(record) { records.push(record) }
@@ -139,10 +251,29 @@ fn records_of(schemas: [read Schema]) -> List<read Record> {
   records
 }
 
+spec fn is_list_example(value: Value, fits: [Schema], misses: [Schema]) -> Bool {
+  value is :list(items)
+    and (every item in items { satisfies_all(item, fits) })
+    and every miss in misses {
+      any item in items { not satisfies(item, miss) }
+    }
+}
+
+spec fn is_record_example(value: Value, fits: [Record], misses: [Record]) -> Bool {
+  value is :record(members)
+    and (every fit in fits { satisfies_record(members, fit) })
+    and every miss in misses { not satisfies_record(members, miss) }
+}
+
 // The schemas are those of the items. The list has one item to break each of the misses.
 fn find_list(fits: [read Schema], misses: [read Schema]) -> Value? {
+  claim if result is some(value) { is_list_example(value, fits, misses) }
+  claim if result is none {
+    every value: Value { not is_list_example(value, fits, misses) }
+  }
+
   var items = List<Value>()
-  for miss in misses { items.push(try find_value(fits, [miss])) }
+  for miss in misses { items.push(try example(fits, [miss])) }
   :list(items)
 }
 
@@ -151,15 +282,48 @@ fn find_list(fits: [read Schema], misses: [read Schema]) -> Value? {
 data Draft { members: Map<Text, Value> = Map(), broken: Map<Text, List<Size>> = Map() }
 
 fn find_record(fits: [read Record], misses: [read Record]) -> Value? {
+  claim if result is some(value) { is_record_example(value, fits, misses) }
+  claim if result is none {
+    every value: Value { not is_record_example(value, fits, misses) }
+  }
+
   keys = Set.of((fits + misses).flat_map(record => record.fields.keys()))
   var draft = Draft {}
   for key in keys {
-    if fits.any(fit => fit.requires(key)) {
-      draft.members[key] = try find_value(fits.map(fit => fit.schema_of(key)), [])
+    invariant draft.broken.is_empty() and every other, _ in draft.members { not _rest.has(other) }
+    invariant every fit in fits {
+      every other: Text { _rest.has(other) or is_right_at(other, draft.members, fit) }
     }
+
+    if fits.any(fit => fit.requires(key)) { draft.members[key] = try find_member(key, fits, []) }
   }
 
   break_misses(draft, keys, fits, misses)
+}
+
+// Returns a value for the key that suits each of the fits and breaks each of the misses.
+fn find_member(key: Text, fits: [read Record], misses: [read Record]) -> Value? {
+  claim if result is some(value) {
+    every fit in fits { satisfies(value, fit.schema_of(key)) }
+  }
+
+  claim if result is none {
+    every members: Map<Text, Value> {
+      not (members.has(key) and is_example_at(key, members, fits, misses))
+    }
+  }
+
+  example(fits.map(fit => fit.schema_of(key)), misses.map(miss => miss.schema_of(key)))
+}
+
+spec fn is_example_at(
+  key: Text,
+  members: Map<Text, Value>,
+  fits: [Record],
+  misses: [Record],
+) -> Bool {
+  (every fit in fits { is_right_at(key, members, fit) })
+    and every miss in misses { not is_right_at(key, members, miss) }
 }
 
 // Takes the first miss that the draft still satisfies, and tries each key that could break it.
@@ -169,29 +333,69 @@ fn break_misses(
   fits: [read Record],
   misses: [read Record],
 ) -> Value? {
+  proved require every record in fits + misses {
+    every key, _ in record.fields { keys.has(key) }
+  }
+
+  proved require every fit in fits { satisfies_record(draft.members, fit) }
+  claim if result is some(value) { is_record_example(value, fits, misses) }
+  claim if result is none {
+    every members: Map<Text, Value> { not is_solution(members, draft.broken, fits, misses) }
+  }
+
   position =
     misses.find_where(miss => miss.accepts(draft.members)) else return :record(draft.members)
 
   // A key that nobody lists can't get in the way of a later choice, so it needs no second thoughts.
-  if find_value(fits.map(fit => fit.others), [misses[position].others]) is some(value) {
+  if example(fits.map(fit => fit.others), [misses[position].others]) is some(value) {
     var next = draft
     next.members[unused_key(keys, draft.members)] = value
     return break_misses(next, keys, fits, misses)
   }
 
+  prove every members: Map<Text, Value> {
+    every key: Text {
+      if is_solution(members, draft.broken, fits, misses) and not keys.has(key) {
+        is_right_at(key, members, misses[position])
+      }
+    }
+  }
+
   for key in keys {
+    // A solution would have to break the miss at one of the keys that are left.
+    invariant every members: Map<Text, Value> {
+      if is_solution(members, draft.broken, fits, misses) {
+        every other: Text {
+          _rest.has(other) or is_right_at(other, members, misses[position])
+        }
+      }
+    }
+
     positions = (draft.broken.get(key) else []) + [position]
     targets = positions.map(each => misses[each])
+    prove every members: Map<Text, Value> {
+      if is_solution(members, draft.broken, fits, misses)
+          and not is_right_at(key, members, misses[position]) {
+        is_example_at(key, members, fits, targets)
+      }
+    }
+
     member: Value? = if targets.all(miss => miss.requires(key))
         and not fits.any(fit => fit.requires(key)) {
       none
     } else {
-      find_value(fits.map(fit => fit.schema_of(key)), targets.map(miss => miss.schema_of(key)))
-        else continue
+      find_member(key, fits, targets) else continue
     }
 
     var next = draft
     next.broken[key] = positions
+    prove every members: Map<Text, Value> {
+      if is_solution(members, draft.broken, fits, misses)
+          and not is_right_at(key, members, misses[position]) {
+        is_solution(members, next.broken, fits, misses)
+      }
+    }
+
     if member is some(value) { next.members[key] = value } else { next.members.swap_remove(key) }
     if break_misses(next, keys, fits, misses) is some(found) { return found }
   }
@@ -199,7 +403,23 @@ fn break_misses(
   none
 }
 
+// The record is an example, and breaks each miss at the key that was chosen for it.
+spec fn is_solution(
+  members: Map<Text, Value>,
+  broken: Map<Text, List<Size>>,
+  fits: [Record],
+  misses: [Record],
+) -> Bool {
+  is_record_example(:record(members), fits, misses) and every key, positions in broken {
+    every position in positions {
+      misses.get(position) is some(miss) and not is_right_at(key, members, miss)
+    }
+  }
+}
+
 fn unused_key(keys: Set<Text>, members: Map<Text, Value>) -> Text {
+  claim not keys.has(result) and not members.has(result)
+
   var key = "other"
   while keys.has(key) or members.has(key) { key.add("_") }
   key

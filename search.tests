@@ -3,7 +3,7 @@ import ./samples { random_record, random_schema, value_near }
 import ./schema { exact_int, exact_text, list_of, nothing, optional, record, required }
 
 fn found(fit: Schema, miss: Schema) -> Text {
-  if find_value([fit], [miss]) is some(value) { "{value}" } else { "none" }
+  if example([fit], [miss]) is some(value) { "{value}" } else { "none" }
 }
 
 const yes: Schema = :constant(:bool(true))
@@ -50,9 +50,9 @@ test "a required field that nothing satisfies leaves no record, and an optional 
 // A value that's found is right, and any value that a sample turns up shows that one must be found.
 fn check_search(edit rng: random.Rng, fits: [read Schema], misses: [read Schema]) {
   var values = List.filled_by(60, _ => value_near(edit rng, fits[0]))
-  example = find_value(fits, misses)
-  if example is some(value) { values = [value] }
-  expect (example is not none) == values.any(value => {
+  answer = example(fits, misses)
+  if answer is some(value) { values = [value] }
+  expect (answer is not none) == values.any(value => {
     fits.all(fit => fit.accepts(value)) and not misses.any(miss => miss.accepts(value))
   })
 }
@@ -86,7 +86,7 @@ test "the search agrees with trying every record" (seed: u64) {
 
   miss: Schema = :one_of(schemas[1..])
   wanted = records.filter(value => schemas[0].accepts(value) and not miss.accepts(value))
-  expect if find_value([schemas[0]], [miss]) is some(value) {
+  expect if example([schemas[0]], [miss]) is some(value) {
     wanted.has(value)
   } else {
     wanted.is_empty()

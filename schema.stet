@@ -202,6 +202,10 @@ internal fn constants_in(options: [read Schema]) -> Set<Scalar> {
   Set.of(options.filter_map(option => if option is :constant(scalar) { scalar } else { none }))
 }
 
+pub spec fn has_a_document(schema: Schema) -> Bool {
+  any value: Value { satisfies(value, schema) }
+}
+
 pub spec fn have_same_documents(a: Schema, b: Schema) -> Bool {
   every value: Value { satisfies(value, a) == satisfies(value, b) }
 }

@@ -7,7 +7,7 @@ import json
 import ./document { Value, parse_json }
 import ./observation { Observation }
 import ./planning { plan }
-import ./schema { Schema, satisfies }
+import ./schema { Schema, has_a_document, have_same_documents, satisfies }
 import ./search { example }
 import ./tree { Tree, Turn, is_within }
 import ./trimming { trim }
@@ -83,8 +83,29 @@ pub fn Detector.new(releases: [(Str, Schema)], probes_per_version: u16 = 8) -> D
       and every (name, schema) in releases { identical(result.versions.get(name), some(schema)) }
   }
 
+  claim if succeeds {
+    every index, (name, schema) in releases {
+      result.versions.position(name) == index and has_a_document(schema)
+    }
+  }
+
+  // It only refuses releases for a reason that's true of them.
+  claim if fails :duplicate_name(name) {
+    any j in 0..releases.size {
+      releases[j].0 == name and any i in 0..j { releases[i].0 == name }
+    }
+  }
+
+  claim if fails :impossible(name) {
+    any release in releases { release.0 == name and not has_a_document(release.1) }
+  }
+
   var versions = Map<Text, Schema>()
-  for (name, schema) in releases {
+  for index, (name, schema) in releases {
+    invariant every known, _ in versions {
+      any i in 0..index { releases[i].0 == known }
+    }
+
     if versions.has(name) { fail :duplicate_name(name) }
     if example([schema], []) is none { fail :impossible(name) }
     versions[name] = schema
@@ -196,8 +217,35 @@ fn eliminate(
 // Returns each group of versions that have exactly the same documents. No document can ever tell
 // the versions in a group apart.
 pub fn Detector.indistinguishable(self) -> List<List<Text>> {
+  // Two versions share a group exactly when no document tells them apart.
+  claim every a, first in @versions {
+    every b, second in @versions {
+      a == b or are_grouped(a, b, result) == have_same_documents(first, second)
+    }
+  }
+
+  // No version is named twice, or stands alone, and nothing else is named.
+  claim every name: Text { times_grouped(name, result) <= Int(@versions.has(name)) }
+  claim every group in result { group.size > 1 }
+
   var groups = List<List<Text>>()
   for name, schema in @versions {
+    invariant every other: Text {
+      times_grouped(other, groups) == Int(@versions.has(other) and not _rest.has(other))
+    }
+
+    invariant every other, _ in @versions {
+      _rest.has(other) or any group in groups { group.has(other) }
+    }
+
+    invariant every group in groups {
+      not group.is_empty() and every member in group { are_alike(group[0], member, @versions) }
+    }
+
+    invariant every i in 0..groups.size {
+      every j in 0..i { not are_alike(groups[i][0], groups[j][0], @versions) }
+    }
+
     match groups.find_where(group => are_equivalent(@versions[group[0]], schema)) {
       some(index) => groups[index].push(name)
       none => groups.push([name])
@@ -207,7 +255,23 @@ pub fn Detector.indistinguishable(self) -> List<List<Text>> {
   groups.filter(group => group.size > 1)
 }
 
+pub spec fn are_grouped(a: Text, b: Text, groups: [List<Text>]) -> Bool {
+  any group in groups { group.has(a) and group.has(b) }
+}
+
+pub spec fn times_grouped(name: Text, groups: [List<Text>]) -> Int {
+  groups.sum(group => group.count_of(name))
+}
+
+spec fn are_alike(a: Text, b: Text, versions: Map<Text, Schema>) -> Bool {
+  versions.get(a) is some(first)
+    and versions.get(b) is some(second)
+    and have_same_documents(first, second)
+}
+
 fn are_equivalent(a: Schema, b: Schema) -> Bool {
+  claim result == have_same_documents(a, b)
+
   example([a], [b]) is none and example([b], [a]) is none
 }
 
@@ -216,9 +280,25 @@ fn are_equivalent(a: Schema, b: Schema) -> Bool {
 pub fn Detector.overlaps(self) -> List<Overlap> {
   claim every overlap in result { has_true_examples(overlap, @versions) }
 
+  // Each pair that shares a document is listed once, in the order of the versions.
+  claim every i in 0..@versions.size { are_listed(result, @versions, i, @versions.size) }
+  claim every overlap in result {
+    pair_of(overlap, @versions).0 < pair_of(overlap, @versions).1
+  }
+
+  claim every later in 1..result.size {
+    comes_before(pair_of(result[later - 1], @versions), pair_of(result[later], @versions))
+  }
+
   var overlaps = List<Overlap>()
   for i in 0..@versions.size {
+    invariant every done in 0..i { are_listed(overlaps, @versions, done, @versions.size) }
+    invariant every overlap in overlaps { pair_of(overlap, @versions).0 < i }
+
     for j in i + 1..@versions.size {
+      invariant are_listed(overlaps, @versions, i, j)
+      invariant every overlap in overlaps { comes_before(pair_of(overlap, @versions), (i, j)) }
+
       a = @versions.value_at(i)
       b = @versions.value_at(j)
       fits_both = example([a, b], []) else continue
@@ -244,9 +324,45 @@ pub spec fn has_true_examples(overlap: Overlap, versions: Map<Text, Schema>) -> 
     and fits_only(overlap.only_second, second, first)
 }
 
+// The document fits one schema and not the other. If there's none, no document does.
 spec fn fits_only(document: Value?, fit: Schema, miss: Schema) -> Bool {
-  value = document else return true
-  satisfies(value, fit) and not satisfies(value, miss)
+  match document {
+    some(value) => satisfies(value, fit) and not satisfies(value, miss)
+    none => every value: Value { satisfies(value, miss) or not satisfies(value, fit) }
+  }
+}
+
+pub spec fn share_a_document(a: Schema, b: Schema) -> Bool {
+  any value: Value { satisfies(value, a) and satisfies(value, b) }
+}
+
+// The version at `first` is listed with each later one, up to `end`, that shares a document with
+// it.
+pub spec fn are_listed(
+  overlaps: [Overlap],
+  versions: Map<Text, Schema>,
+  first: Int,
+  end: Int,
+) -> Bool {
+  entries = versions.entry_list()
+  every second in first + 1..end {
+    if 0 <= first
+        and second < entries.size
+        and share_a_document(entries[first].value, entries[second].value) {
+      any overlap in overlaps {
+        overlap.first == entries[first].key and overlap.second == entries[second].key
+      }
+    }
+  }
+}
+
+// The positions of the two versions.
+pub spec fn pair_of(overlap: Overlap, versions: Map<Text, Schema>) -> (Int, Int) {
+  (versions.position(overlap.first) else -1, versions.position(overlap.second) else -1)
+}
+
+pub spec fn comes_before(a: (Int, Int), b: (Int, Int)) -> Bool {
+  a.0 < b.0 or (a.0 == b.0 and a.1 < b.1)
 }
 
 pub spec fn is_eliminated(name: Text, eliminations: [Elimination]) -> Bool {

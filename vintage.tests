@@ -135,6 +135,16 @@ test "a version that no document can satisfy is refused" {
   expect Detector([("1", record([required("a", nothing)]))]) fails :impossible("1")
 }
 
+test "a refusal names the version" {
+  expect "{InvalidVersion.duplicate_name("1.0")}" == `two versions are named "1.0"`
+  expect "{InvalidVersion.impossible("1.0")}" == `no document can satisfy version "1.0"`
+}
+
+test "groups and their versions keep the order of the releases" {
+  detector = Detector([("z", Schema.text), ("y", :bool), ("x", :bool), ("w", :text), ("v", :text)])
+  expect detector.indistinguishable().map(group => group.join(" ")) == ["z w v", "y x"]
+}
+
 test "a release that only added an optional field overlaps the one before it" {
   [overlap] = notes().overlaps() else panic("expected one overlap")
   expect "{overlap}" == "every document of 1.0 fits 1.1 too"

@@ -7,14 +7,25 @@ import json
 import ./document { Value, parse_json }
 import ./observation { Observation }
 import ./planning { plan }
+import ./pruning { is_pruning_of, prune }
 import ./schema { Schema, has_a_document, have_same_documents, satisfies }
 import ./search { example }
 import ./tree { Tree, Turn, is_within }
 import ./trimming { trim }
 import ./validation { are_conclusive, are_fair_to, are_true_of, explain, objection_along }
 
-pub type Detector { pub readonly versions: Map<Text, Schema>, pub readonly tree: Tree }
+pub type Detector {
+  pub readonly versions: Map<Text, Schema>,
+  pub readonly tree: Tree,
+  // The same versions without their impossible records. Probes and explanations go by these.
+  pruned: Map<Text, Schema>,
+}
   claim is_within(@tree, max(@versions.size - 1, 0))
+  claim every name, schema in @versions {
+    @pruned.get(name) is some(pruned) and is_pruning_of(pruned, schema)
+  }
+
+pub Detector is Equal
 
 pub data Detection {
   // Every version that the document satisfies, in the order that the detector was given them.
@@ -100,18 +111,22 @@ pub fn Detector.new(releases: [(Str, Schema)], probes_per_version: u16 = 8) -> D
     any release in releases { release.0 == name and not has_a_document(release.1) }
   }
 
-  var versions = Map<Text, Schema>()
+  var versions = Map<Text, Schema>(), pruned = Map<Text, Schema>()
   for index, (name, schema) in releases {
     invariant every known, _ in versions {
       any i in 0..index { releases[i].0 == known }
     }
 
+    invariant pruned.size == versions.size
+      and every other: Text { pruned.has(other) == versions.has(other) }
+
     if versions.has(name) { fail :duplicate_name(name) }
     if example([schema], []) is none { fail :impossible(name) }
     versions[name] = schema
+    pruned[name] = prune(schema)
   }
 
-  Detector { versions, tree: plan(versions, probes_per_version) }
+  Detector { versions, tree: plan(pruned, probes_per_version), pruned }
 }
 
 // Fails only if `source` can't be read. A document that fits no version has empty `fits`.
@@ -156,9 +171,9 @@ pub fn Detector.detect(self, document: Value) -> Detection {
       continue
     }
 
-    var observations = explain(schema, document)
-    trim(edit observations, schema)
-    eliminate(edit eliminations, name, observations, :validation)
+    var observations = explain(@pruned[name], document)
+    trim(edit observations, @pruned[name])
+    @eliminate(name, observations, :validation, edit eliminations)
   }
 
   Detection { fits, eliminations }
@@ -173,16 +188,16 @@ fn Detector.probe(self, document: Value, edit eliminations: List<Elimination>) -
     times_eliminated(name, eliminations) == Int(result.has(name))
   }
 
-  claim every each in eliminations { is_justified(each, @versions, document) }
+  claim are_justified(eliminations, @versions, document)
 
   var turns = List<Turn>(), dropped = Set<Text>()
   @tree.walk(document, edit turns)
   for turn in turns {
     for name in turn.dropped {
       if not dropped.has(name)
-          and @versions.get(name) is some(schema)
-          and objection_along(turn.path, schema, document) is some(objection) {
-        eliminate(edit eliminations, name, [objection], :probe)
+          and @versions.has(name)
+          and objection_along(turn.path, @pruned[name], document) is some(objection) {
+        @eliminate(name, [objection], :probe, edit eliminations)
         dropped.add(name)
       }
     }
@@ -193,12 +208,24 @@ fn Detector.probe(self, document: Value, edit eliminations: List<Elimination>) -
 
 // Versions that fall to the same observations share one entry. That also keeps a long text in the
 // document from being held once for each of them.
-fn eliminate(
-  edit eliminations: List<Elimination>,
+fn Detector.eliminate(
+  self,
   name: Str,
   observations: [Observation],
   stage: Stage,
+  edit eliminations: List<Elimination>,
 ) {
+  proved require @versions.has(name) and not observations.is_empty()
+  proved require @pruned.get(name) is some(pruned)
+    and are_conclusive(observations, pruned)
+    and are_fair_to(observations, pruned)
+  claim every document: Value {
+    if are_true_of(observations, document)
+        and are_justified(old eliminations, @versions, document) {
+      are_justified(eliminations, @versions, document)
+    }
+  }
+
   claim every other: Text {
     times_eliminated(other, eliminations)
       == times_eliminated(other, old eliminations) + Int(other == name)
@@ -208,6 +235,7 @@ fn eliminate(
     is_eliminated(other, eliminations) == (other == name or is_eliminated(other, old eliminations))
   }
 
+  prove are_conclusive(observations, @versions[name]) and are_fair_to(observations, @versions[name])
   match eliminations.find_where(each => each.stage == stage and each.observations == observations) {
     some(index) => eliminations[index].versions.push(name)
     none => eliminations.push(Elimination { versions: [name], observations, stage })
@@ -371,6 +399,14 @@ pub spec fn is_eliminated(name: Text, eliminations: [Elimination]) -> Bool {
 
 pub spec fn times_eliminated(name: Text, eliminations: [Elimination]) -> Int {
   eliminations.sum(each => each.versions.count_of(name))
+}
+
+spec fn are_justified(
+  eliminations: [Elimination],
+  versions: Map<Text, Schema>,
+  document: Value,
+) -> Bool {
+  every each in eliminations { is_justified(each, versions, document) }
 }
 
 // The observations are true of the document, they're enough to rule out each version that's named,

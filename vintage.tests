@@ -108,6 +108,26 @@ test "a version is faulted for a record that it doesn't have, and not for what's
     """
 }
 
+test "a field that only an impossible alternative requires isn't cited as missing" {
+  impossible = record([required("a", nothing)], others: :anything)
+  detector = Detector([("1", :one_of([record([required("b", :integer)]), impossible]))])
+  expect "{detector.detect_json(`{"b": {"b": 1}}`).eliminations[0]}" == "not 1: $.b is a record"
+  expect "{detector.detect_json(`{}`).eliminations[0]}" == "not 1: $.b is missing"
+}
+
+test "a record that can't be there is faulted for being there, by a probe or by validation" {
+  impossible = record([required("a", nothing)])
+  detector = Detector(
+    [("1", record([optional("m", impossible)])), ("2", record([required("m", record([]))]))],
+    probes_per_version: each(0, 8),
+  )
+
+  expect "{detector.detect_json(`{"m": {}}`)}" == """
+    fits 2
+      not 1: $.m is a record
+    """
+}
+
 test "the tree drops just the versions that its probes eliminate" (seed: u64) {
   var rng = random.new(seed)
   releases = random_releases(edit rng, 6, depth: 2)

@@ -73,6 +73,17 @@ pub spec fn is_found(value: Value, path: [Step], found: Found) -> Bool {
   }
 }
 
+// The value has something at this path.
+pub spec fn is_present(value: Value, path: [Step]) -> Bool {
+  step = path.first() else return true
+  match (value, step) {
+    (:list(items), :item(index)) => index < items.size and is_present(items[index], path[1..])
+    (:record(members), :key(key)) =>
+      members.get(key) is some(member) and is_present(member, path[1..])
+    else => false
+  }
+}
+
 // The schema, or one of its alternatives, marks the field at this path as required.
 pub spec fn is_required(schema: Schema, path: [Step]) -> Bool {
   step = path.first() else return false
@@ -110,6 +121,17 @@ internal spec fn may_hold(schema: Schema, path: [Step], holder: Found) -> Bool {
 // What has to be found one step before the end of the path, for the place to be reached.
 internal spec fn holder_for(path: [Step]) -> Found {
   if path.last() is some(:key(_)) { :record } else { :list }
+}
+
+// Returns the observation of the record or list that the place is in.
+internal fn Observation.holder(self) -> Observation {
+  require not @path.is_empty()
+  claim result.path == @path[..@path.size - 1] and result.found == holder_for(@path)
+
+  Observation {
+    path: @path[..@path.size - 1],
+    found: if @path.last() is some(:key(_)) { :record } else { :list },
+  }
 }
 
 internal fn describe(value: Value) -> Found {
@@ -178,4 +200,10 @@ internal proof fn holder_comes_first(value: Value, path: [Step], holder: Found, 
   require not path.is_empty()
   require is_found(value, path[..path.size - 1], holder) and is_found(value, path, found)
   claim holder == holder_for(path)
+}
+
+// A place is either missing or present, if and only if its holder is there.
+internal proof fn holder_decides(value: Value, path: [Step]) {
+  claim (is_found(value, path, :missing) or is_present(value, path))
+    == (path.is_empty() or is_found(value, path[..path.size - 1], holder_for(path)))
 }

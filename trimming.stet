@@ -5,23 +5,38 @@
 // would have ruled it out too.
 
 import ./document { Value }
-import ./observation { Observation, Step, contradicts, is_found }
+import ./observation { Observation, Step, contradicts, holder_decides, is_found }
 import ./schema { Schema, satisfies }
-import ./validation { are_conclusive, are_true_of }
+import ./validation { are_conclusive, are_consistent, are_true_of }
 
 pub fn trim(edit observations: List<Observation>, schema: Schema) {
-  proved require are_conclusive(observations, schema)
+  proved require are_conclusive(observations, schema) and are_consistent(observations)
   claim are_conclusive(observations, schema)
-  claim every each in observations { (old observations).has(each) }
+  claim every value: Value {
+    are_true_of(observations, value) or not are_true_of(old observations, value)
+  }
+
+  claim every each in observations { each.found is not :missing or (old observations).has(each) }
   claim (old observations).is_empty() or not observations.is_empty()
 
   // Absences go first, so that none is kept in place of something that's present.
-  for is_absence in [true, false] {
-    for index in reverse 0..observations.size {
-      if (observations[index].found is :missing) != is_absence { continue }
-      rest = observations[..index] + observations[index + 1..]
-      if rule_out(rest, schema) { observations = rest }
+  for absence in reverse observations.filter(each => each.found is :missing) {
+    // It also shows that its record is there, which may be all that it's needed for.
+    holder = absence.holder()
+    prove every value: Value {
+      if are_true_of(old observations, value) { is_found(value, holder.path, holder.found) }
+    } by {
+      holder_decides(value, absence.path)
     }
+
+    rest = observations.filter(each => each != absence) + [holder]
+    if rule_out(rest, schema) { observations = rest }
+  }
+
+  for index in reverse 0..observations.size {
+    if observations[index].found is :missing { continue }
+    rest = observations[..index] + observations[index + 1..]
+    if rule_out(rest, schema) { observations = rest }
   }
 }
 

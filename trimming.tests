@@ -1,6 +1,7 @@
 import random
 import ./document { parse_json }
 import ./observation { Found }
+import ./pruning { prune }
 import ./samples { value_near }
 import ./schema { Field, list_of, nothing, optional, record, required }
 import ./search { example }
@@ -13,6 +14,10 @@ fn trimmed(schema: Schema, source: Str) -> Text {
   trim(edit observations, schema)
   observations.map(each => "{each}").join(", ")
 }
+
+fn open(fields: [(Text, Field)]) -> Schema { record(fields, others: :anything) }
+
+fn needing(key: Str) -> Schema { open([required(key, :bool)]) }
 
 test "an absence isn't cited against alternatives that don't depend on it" {
   long = record([required("a", :text), required("b", :text)])
@@ -33,12 +38,31 @@ test "an observation that another one implies is dropped" {
   expect trimmed(either, `{"a": 1}`) == "$.a is 1"
 }
 
-// Alternatives that differ mostly in what they require, two levels deep.
+// $.a.u.p only counts against the first alternative, which $.b.q rules out anyway. But it also
+// shows that $.a.u isn't text, and the last alternative needs that.
+test "an absence isn't cited just to show that the record around it is there" {
+  either: Schema = :one_of([
+    open([required("a", open([required("u", needing("p"))])), required("b", needing("q"))]),
+    open([required("b", needing("q"))]),
+    open([required("a", needing("s"))]),
+    open([
+      required("c", needing("r")),
+      required("a", :one_of([open([required("u", :text)]), needing("s")])),
+    ]),
+  ])
+
+  expect trimmed(either, `{"c": {}, "a": {"u": {}}, "b": {}}`)
+    == "$.b.q is missing, $.a.s is missing, $.a.u is a record"
+}
+
+// Alternatives that differ mostly in what they require, two levels deep. A few are impossible.
 fn random_alternatives(edit rng: random.Rng, depth: Int) -> Schema {
   :one_of(List.filled_by(1 + rng.below(3), _ => {
     fields = ["a", "b", "c"].map(key => {
-      schema = if depth > 0 and key == "a" {
+      schema = if depth > 0 and (key == "a" or rng.chance(0.2)) {
         random_alternatives(edit rng, depth - 1)
+      } else if rng.chance(0.08) {
+        nothing
       } else {
         [Schema.bool, Schema.anything][rng.below(2)]
       }
@@ -68,11 +92,13 @@ fn having(path: [Step], found: Found) -> Schema {
 test "without any one observation, some document of the version would match the rest" (seed: u64) {
   var rng = random.new(seed)
   schema = random_alternatives(edit rng, 1)
+  pruned = prune(schema)
+  if example([schema], []) is none { return }  // A detector refuses such a version.
   for _ in 0..10 {
     value = value_near(edit rng, schema)
     if schema.accepts(value) { continue }
-    var observations = explain(schema, value)
-    trim(edit observations, schema)
+    var observations = explain(pruned, value)
+    trim(edit observations, pruned)
 
     facts = observations.map(each => having(each.path, each.found))
     for left_out in 0..facts.size {
@@ -82,6 +108,13 @@ test "without any one observation, some document of the version would match the 
       }
 
       expect example(fits, []) is not none
+
+      // If it's an absence, one of those documents has the field.
+      if observations[left_out].found is :missing {
+        holder = observations[left_out].holder()
+        around = having(holder.path, holder.found)
+        expect example(fits + [around], [facts[left_out]]) is not none
+      }
     }
   }
 }

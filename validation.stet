@@ -11,6 +11,10 @@ pub spec fn are_true_of(observations: [Observation], value: Value) -> Bool {
   every each in observations { is_found(value, each.path, each.found) }
 }
 
+pub spec fn are_consistent(observations: [Observation]) -> Bool {
+  any value: Value { are_true_of(observations, value) }
+}
+
 // No value of which all the observations are true can satisfy the schema.
 pub spec fn are_conclusive(observations: [Observation], schema: Schema) -> Bool {
   every value: Value {

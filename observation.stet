@@ -118,6 +118,19 @@ internal spec fn may_hold(schema: Schema, path: [Step], holder: Found) -> Bool {
   }
 }
 
+// The observation suits the schema's outermost level, whatever its parts and alternatives say.
+internal spec fn suits_the_top(schema: Schema, path: [Step], found: Found) -> Bool {
+  match (schema, path.first()) {
+    (:anything | :one_of(_), _) | (:list(_), some(:item(_))) => true
+    (:list(_), none) => found is :list
+    (:record(_), none) => found is :record
+    (:record(record), some(:key(key))) =>
+      path.size > 1 or found is not :missing or not record.requires(key)
+    (_, none) => found is :scalar(scalar) and satisfies(:scalar(scalar), schema)
+    else => false
+  }
+}
+
 // What has to be found one step before the end of the path, for the place to be reached.
 internal spec fn holder_for(path: [Step]) -> Found {
   if path.last() is some(:key(_)) { :record } else { :list }
@@ -174,6 +187,7 @@ internal fn contradicts(schema: Schema, path: [Step], found: Found) -> Bool {
   }
 
   claim if not result and found is :list | :record { may_hold(schema, path, found) }
+  claim result or suits_the_top(schema, path, found)
 
   is_absence = path.size == 1 and found is :missing
   match schema {

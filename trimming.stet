@@ -4,10 +4,16 @@
 // field that the schema as a whole lets a document leave out, although what ruled out the others
 // would have ruled it out too.
 
+part proofs/trimming
+
 import ./document { Value }
-import ./observation { Observation, Step, contradicts, holder_decides, is_found }
-import ./schema { Schema, satisfies }
+import ./observation { Observation, Step, contradicts, holder_decides, is_found, suits_the_top }
+import ./pruning { is_pruned }
+import ./schema { Record, Schema, is_right_at, records_go_by_keys, satisfies, satisfies_record }
 import ./validation { are_conclusive, are_consistent, are_true_of }
+
+// This is as many keys as a Map can hold.
+const most_keys = (1 << 32) - 1
 
 pub fn trim(edit observations: List<Observation>, schema: Schema) {
   proved require are_conclusive(observations, schema) and are_consistent(observations)
@@ -46,12 +52,21 @@ fn rule_out(observations: [Observation], schema: Schema) -> Bool {
     not observations.is_empty() and are_conclusive(observations, schema)
   }
 
+  claim if not observations.is_empty() and are_consistent(observations) and is_pruned(schema) {
+    result or not are_conclusive(observations, schema)
+  }
+
   if observations.is_empty() { return false }
   if observations.any(each => contradicts(schema, each.path, each.found)) { return true }
 
   if schema is :one_of(options) { return options.all(option => rule_out(observations, option)) }
 
-  for step in first_steps(observations) {
+  steps = first_steps(observations)
+  for index, step in steps {
+    invariant if are_consistent(observations) and is_pruned(schema) {
+      every done in steps[..index] { can_fill_if_entered(observations, schema, done) }
+    }
+
     part = match (schema, step) {
       (:list(each), :item(_)) => each.value
       (:record(record), :key(key)) => record.schema_of(key)
@@ -60,12 +75,28 @@ fn rule_out(observations: [Observation], schema: Schema) -> Bool {
 
     inner = inside(step, observations)
     if rule_out(inner, part) { return true }
+    proof part_can_be_filled(observations, step, inner, part)
+  }
+
+  // The proof that a document is left has to build one, with these keys.
+  if schema is :record(record) and record.fields.size + steps.size > most_keys {
+    panic("a record has too many keys")
+  }
+
+  prove every document: Value {
+    if are_true_of(observations, document) and is_pruned(schema) {
+      not are_conclusive(observations, schema)
+    }
+  } by {
+    a_document_is_left(observations, steps, schema, document)
   }
 
   false
 }
 
 fn first_steps(observations: [Observation]) -> List<Step> {
+  claim every each in observations { each.path.is_empty() or result.has(each.path[0]) }
+
   Set.of(observations.filter_map(each => each.path.first())).keys()
 }
 
@@ -74,6 +105,8 @@ fn inside(step: Step, observations: [Observation]) -> List<Observation> {
   claim every value: Value {
     if are_true_of(observations, value) { describe_part(result, value, step) }
   }
+
+  claim is_inside(result, step, observations)
 
   var inner = List<Observation>()
   for each in observations {

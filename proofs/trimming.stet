@@ -1,0 +1,200 @@
+// Proves that if `rule_out` finds nothing against a pruned schema, one of the schema's documents
+// matches all of the observations. It builds that document a part at a time.
+
+part of trimming
+
+// The observation is of a part that's there at `step`, or of something in that part.
+spec fn enters(observation: Observation, step: Step) -> Bool {
+  observation.path.first() == step
+    and (observation.path.size > 1 or observation.found is not :missing)
+}
+
+spec fn is_entered(observations: [Observation], step: Step) -> Bool {
+  any each in observations { enters(each, step) }
+}
+
+// The observations that enter the part at `step` would be true if it held this value.
+spec fn can_hold(observations: [Observation], step: Step, part: Value) -> Bool {
+  every each in observations {
+    not enters(each, step) or is_found(part, each.path[1..], each.found)
+  }
+}
+
+spec fn is_inside(inner: [Observation], step: Step, observations: [Observation]) -> Bool {
+  inner.is_empty() == not is_entered(observations, step) and every part: Value {
+    are_true_of(inner, part) == can_hold(observations, step, part)
+  }
+}
+
+spec fn can_fill(observations: [Observation], step: Step, schema: Schema) -> Bool {
+  any part: Value {
+    satisfies(part, schema) and can_hold(observations, step, part)
+  }
+}
+
+spec fn can_fill_if_entered(observations: [Observation], schema: Schema, step: Step) -> Bool {
+  not is_entered(observations, step) or match (schema, step) {
+    (:list(each), :item(_)) => can_fill(observations, step, each)
+    (:record(record), :key(key)) => can_fill(observations, step, record.schema_of(key))
+    else => true
+  }
+}
+
+proof fn part_can_be_filled(
+  observations: [Observation],
+  step: Step,
+  inner: [Observation],
+  part: Schema,
+) {
+  require is_inside(inner, step, observations)
+  claim are_conclusive(inner, part) or can_fill(observations, step, part)
+}
+
+proof fn a_document_is_left(
+  observations: [Observation],
+  steps: [Step],
+  schema: Schema,
+  document: Value,
+) {
+  require not observations.is_empty() and are_true_of(observations, document)
+  require is_pruned(schema) and schema is not :one_of(_)
+  require every each in observations { suits_the_top(schema, each.path, each.found) }
+  require every each in observations { each.path.is_empty() or steps.has(each.path[0]) }
+  require every step in steps { can_fill_if_entered(observations, schema, step) }
+  require if schema is :record(record) { record.fields.size + steps.size <= most_keys }
+  claim not are_conclusive(observations, schema)
+
+  prove suits_the_top(schema, observations[0].path, observations[0].found)
+  prove is_found(document, observations[0].path, observations[0].found)
+
+  if schema is :list(each) {
+    prove document is :list(_)
+    if document is :list(items) {
+      size = if any step in steps { is_entered(observations, step) } { items.size } else { 0 }
+      prove every index in 0..size { can_fill(observations, :item(index), each) }
+      items_exist(observations, each, size)
+      prove every filled: List<Value> {
+        if are_items(filled, observations, each, size) {
+          satisfies(:list(filled), schema) and are_true_of(observations, :list(filled))
+        }
+      }
+    }
+  } else {
+    if schema is :record(record) {
+      prove document is :record(_)
+      places = record.fields.entry_list().map(field => Step.key(field.key)) + steps
+      prove every key: Text {
+        if is_needed(observations, record, key) { places.has(:key(key)) }
+      }
+
+      prove every key: Text {
+        if is_needed(observations, record, key) {
+          can_fill(observations, :key(key), record.schema_of(key))
+        }
+      }
+
+      members_exist(observations, record, places)
+      prove every members: Map<Text, Value> {
+        if are_members(members, observations, record, places) {
+          satisfies(:record(members), schema) and are_true_of(observations, :record(members))
+        }
+      } by {
+        records_go_by_keys(:record(members), schema)
+      }
+    } else {
+      prove satisfies(document, schema)
+    }
+  }
+}
+
+spec fn are_items(items: [Value], observations: [Observation], each: Schema, size: Size) -> Bool {
+  items.size == size and every index, item in items {
+    satisfies(item, each) and can_hold(observations, :item(index), item)
+  }
+}
+
+proof fn items_exist(observations: [Observation], each: Schema, size: Size) {
+  require size <= 1 << 48
+  require every index in 0..size { can_fill(observations, :item(index), each) }
+  claim any items: List<Value> { are_items(items, observations, each, size) }
+
+  if size == 0 {
+    prove are_items([], observations, each, 0)
+  } else {
+    items_exist(observations, each, size - 1)
+    prove every items: List<Value> {
+      every last: Value {
+        if are_items(items, observations, each, size - 1)
+            and satisfies(last, each)
+            and can_hold(observations, :item(size - 1), last) {
+          any longer: List<Value> { are_items(longer, observations, each, size) }
+        }
+      }
+    } by {
+      prove are_items(items + [last], observations, each, size)
+    }
+  }
+}
+
+spec fn is_needed(observations: [Observation], record: Record, key: Text) -> Bool {
+  record.requires(key) or is_entered(observations, :key(key))
+}
+
+// The members are the needed keys among `places`, each with a value that suits it.
+spec fn are_members(
+  members: Map<Text, Value>,
+  observations: [Observation],
+  record: Record,
+  places: [Step],
+) -> Bool {
+  members.size <= places.size
+    and (every key: Text {
+      members.has(key) == (places.has(:key(key)) and is_needed(observations, record, key))
+    })
+    and every key, member in members {
+      satisfies(member, record.schema_of(key)) and can_hold(observations, :key(key), member)
+    }
+}
+
+spec fn with_member(members: Map<Text, Value>, key: Text, member: Value) -> Map<Text, Value> {
+  require members.size < most_keys
+
+  var more = members
+  more.put(key, member)
+  more
+}
+
+proof fn members_exist(observations: [Observation], record: Record, places: [Step]) {
+  require places.size <= most_keys
+  require every key: Text {
+    if is_needed(observations, record, key) {
+      can_fill(observations, :key(key), record.schema_of(key))
+    }
+  }
+
+  claim any members: Map<Text, Value> { are_members(members, observations, record, places) }
+
+  if places.is_empty() {
+    prove are_members(Map(), observations, record, places)
+  } else {
+    members_exist(observations, record, places[1..])
+    prove every members: Map<Text, Value> {
+      if are_members(members, observations, record, places[1..]) {
+        any more: Map<Text, Value> { are_members(more, observations, record, places) }
+      }
+    } by {
+      if places[0] is :key(key) and is_needed(observations, record, key) {
+        prove every member: Value {
+          if satisfies(member, record.schema_of(key))
+              and can_hold(observations, :key(key), member) {
+            any more: Map<Text, Value> { are_members(more, observations, record, places) }
+          }
+        } by {
+          prove are_members(with_member(members, key, member), observations, record, places)
+        }
+      } else {
+        prove are_members(members, observations, record, places)
+      }
+    }
+  }
+}

@@ -7,14 +7,19 @@ import ./observation { Step, is_required }
 import ./schema { Field, Record, Schema, has_a_document, have_same_documents, list_of, nothing }
 import ./search { example }
 
-// No record, at any depth, requires a field that can't hold anything.
+// This is as many keys as a Map can hold. It matters to the proofs that build a document.
+pub const most_keys = (1 << 32) - 1
+
+// No record, at any depth, requires a field that can't hold anything, or has no room for a key.
 pub spec fn is_pruned(schema: Schema) -> Bool {
   match schema {
     :list(each) => is_pruned(each)
     :one_of(options) => every option in options { is_pruned(option) }
-    :record(record) => is_pruned(record.others) and every _, field in record.fields {
-      is_pruned(field.schema) and (not field.is_required or has_a_document(field.schema))
-    }
+    :record(record) => is_pruned(record.others)
+      and record.fields.size < most_keys
+      and every _, field in record.fields {
+        is_pruned(field.schema) and (not field.is_required or has_a_document(field.schema))
+      }
     else => true
   }
 }
@@ -47,6 +52,7 @@ pub fn prune(schema: Schema) -> Schema {
     }
     :record(record) => {
       fields = prune_fields(record.fields) else return nothing
+      if fields.size == most_keys { panic("a record has too many keys") }
       :record(Box.of(Record { fields, others: prune(record.others) }))
     }
     :anything | :bool | :integer | :number | :text | :constant(_) => schema

@@ -7,17 +7,21 @@
 part proofs/trimming
 
 import ./document { Value }
-import ./observation { Observation, Step, contradicts, holder_decides, is_found, suits_the_top }
-import ./pruning { is_pruned }
+import ./observation {
+  Found, Observation, Step, contradicts, holder_decides, is_found, holder_for, is_present, may_hold,
+  suits_the_top,
+}
+import ./pruning { is_pruned, most_keys }
 import ./schema { Record, Schema, is_right_at, records_go_by_keys, satisfies, satisfies_record }
-import ./validation { are_conclusive, are_consistent, are_true_of }
-
-// This is as many keys as a Map can hold.
-const most_keys = (1 << 32) - 1
+import ./validation {
+  are_absences_decisive, is_decisive, are_conclusive, are_consistent, are_true_of,
+}
 
 pub fn trim(edit observations: List<Observation>, schema: Schema) {
   proved require are_conclusive(observations, schema) and are_consistent(observations)
+  proved require is_pruned(schema)
   claim are_conclusive(observations, schema)
+  claim are_absences_decisive(observations, schema)
   claim every value: Value {
     are_true_of(observations, value) or not are_true_of(old observations, value)
   }
@@ -26,16 +30,39 @@ pub fn trim(edit observations: List<Observation>, schema: Schema) {
   claim (old observations).is_empty() or not observations.is_empty()
 
   // Absences go first, so that none is kept in place of something that's present.
-  for absence in reverse observations.filter(each => each.found is :missing) {
+  absences = observations.filter(each => each.found is :missing)
+  for index, absence in reverse absences {
+    invariant are_conclusive(observations, schema)
+    invariant every value: Value {
+      are_true_of(observations, value) or not are_true_of(old observations, value)
+    }
+
+    invariant every each in observations {
+      each.found is not :missing
+        or absences[..index].has(each)
+        or is_decisive(each, observations, schema)
+    }
+
+    if not observations.has(absence) { continue }
+
     // It also shows that its record is there, which may be all that it's needed for.
     holder = absence.holder()
     prove every value: Value {
-      if are_true_of(old observations, value) { is_found(value, holder.path, holder.found) }
+      is_found(value, holder.path, holder.found)
+        == (is_found(value, absence.path, :missing) or is_present(value, absence.path))
     } by {
       holder_decides(value, absence.path)
     }
 
     rest = observations.filter(each => each != absence) + [holder]
+    prove are_consistent(rest)
+    prove are_conclusive(rest, schema) or is_decisive(absence, observations, schema)
+    prove every each in rest {
+      if each.found is :missing and is_decisive(each, observations, schema) {
+        is_decisive(each, rest, schema)
+      }
+    }
+
     if rule_out(rest, schema) { observations = rest }
   }
 

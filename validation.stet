@@ -3,7 +3,7 @@
 import ./document { Value }
 import ./observation {
   Found, Observation, Step, contradicts, describe, holder_comes_first, holder_for, is_found,
-  is_required, look, may_hold,
+  is_present, is_required, look, may_hold,
 }
 import ./schema { Schema, satisfies }
 
@@ -25,6 +25,22 @@ pub spec fn are_conclusive(observations: [Observation], schema: Schema) -> Bool 
 // Nothing is cited as missing unless the schema requires it.
 pub spec fn are_fair_to(observations: [Observation], schema: Schema) -> Bool {
   every each in observations { each.found is not :missing or is_required(schema, each.path) }
+}
+
+// Whatever is cited as missing makes the difference: the schema has a document that has that field,
+// and of which all the other observations are true.
+pub spec fn are_absences_decisive(observations: [Observation], schema: Schema) -> Bool {
+  every each in observations {
+    each.found is not :missing or is_decisive(each, observations, schema)
+  }
+}
+
+pub spec fn is_decisive(absence: Observation, observations: [Observation], schema: Schema) -> Bool {
+  any value: Value {
+    satisfies(value, schema) and is_present(value, absence.path) and every other in observations {
+      other == absence or is_found(value, other.path, other.found)
+    }
+  }
 }
 
 // Returns observations that rule the schema out. It takes several only where the schema has
@@ -81,6 +97,11 @@ pub fn explain(schema: Schema, value: Value) -> List<Observation> {
 pub fn objection_along(path: [Step], schema: Schema, value: Value) -> Observation? {
   claim if result is some(found) {
     are_true_of([found], value) and are_conclusive([found], schema) and are_fair_to([found], schema)
+  }
+
+  claim if result is some(absence) and absence.found is :missing {
+    not absence.path.is_empty()
+      and may_hold(schema, absence.path[..absence.path.size - 1], holder_for(absence.path))
   }
 
   spec var holder: Found = :missing

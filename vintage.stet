@@ -11,8 +11,10 @@ import ./pruning { is_pruning_of, prune }
 import ./schema { Schema, has_a_document, have_same_documents, satisfies }
 import ./search { example }
 import ./tree { Tree, Turn, is_within }
-import ./trimming { trim }
-import ./validation { are_conclusive, are_fair_to, are_true_of, explain, objection_along }
+import ./trimming { lone_absence_is_decisive, trim }
+import ./validation {
+  are_absences_decisive, are_conclusive, are_fair_to, are_true_of, explain, objection_along,
+}
 
 pub type Detector {
   pub readonly versions: Map<Text, Schema>,
@@ -165,6 +167,12 @@ pub fn Detector.detect(self, document: Value) -> Detection {
   var eliminations = List<Elimination>(), fits = List<Text>()
   dropped = @probe(document, edit eliminations)
   for name, schema in @versions {
+    invariant are_justified(eliminations, @versions, document)
+    invariant every other: Text {
+      fits.count_of(other) + times_eliminated(other, eliminations)
+        == Int(dropped.has(other) or (@versions.has(other) and not _rest.has(other)))
+    }
+
     if dropped.has(name) { continue }
     if schema.accepts(document) {
       fits.push(name)
@@ -188,6 +196,10 @@ fn Detector.probe(self, document: Value, edit eliminations: List<Elimination>) -
     times_eliminated(name, eliminations) == Int(result.has(name))
   }
 
+  claim every name in result {
+    @versions.get(name) is some(schema) and not satisfies(document, schema)
+  }
+
   claim are_justified(eliminations, @versions, document)
 
   var turns = List<Turn>(), dropped = Set<Text>()
@@ -197,6 +209,7 @@ fn Detector.probe(self, document: Value, edit eliminations: List<Elimination>) -
       if not dropped.has(name)
           and @versions.has(name)
           and objection_along(turn.path, @pruned[name], document) is some(objection) {
+        proof lone_absence_is_decisive(objection, @pruned[name], document)
         @eliminate(name, [objection], :probe, edit eliminations)
         dropped.add(name)
       }
@@ -219,6 +232,7 @@ fn Detector.eliminate(
   proved require @pruned.get(name) is some(pruned)
     and are_conclusive(observations, pruned)
     and are_fair_to(observations, pruned)
+    and are_absences_decisive(observations, pruned)
   claim every document: Value {
     if are_true_of(observations, document)
         and are_justified(old eliminations, @versions, document) {
@@ -236,6 +250,7 @@ fn Detector.eliminate(
   }
 
   prove are_conclusive(observations, @versions[name]) and are_fair_to(observations, @versions[name])
+  prove are_absences_decisive(observations, @versions[name])
   match eliminations.find_where(each => each.stage == stage and each.observations == observations) {
     some(index) => eliminations[index].versions.push(name)
     none => eliminations.push(Elimination { versions: [name], observations, stage })
@@ -410,12 +425,14 @@ spec fn are_justified(
 }
 
 // The observations are true of the document, they're enough to rule out each version that's named,
-// and they call a field missing only if that version requires it.
+// and they call a field missing only if that version requires it, and its absence makes the
+// difference.
 pub spec fn is_justified(
   elimination: Elimination,
   versions: Map<Text, Schema>,
   document: Value,
 ) -> Bool {
+  opaque
   observations = elimination.observations
   not elimination.versions.is_empty()
     and not observations.is_empty()
@@ -424,5 +441,6 @@ pub spec fn is_justified(
       versions.get(name) is some(schema)
         and are_conclusive(observations, schema)
         and are_fair_to(observations, schema)
+        and are_absences_decisive(observations, schema)
     }
 }

@@ -87,3 +87,13 @@ test "the tree keeps within its allowance" (seed: u64) {
   tree = planned(List.filled_by(count, _ => random_record(edit rng, 1)), per_version)
   expect tree.depth() < count and tree.probe_count() <= count * per_version
 }
+
+test "a place inside a list is unreachable when the list is empty" {
+  tree = planned([:text, Schema.bool].map(schema => list_of(record([required("a", schema)]))))
+  expect "{tree}" == """
+    probe $[0].a
+      unreachable: validate v0, v1
+      true or false: validate v1
+      text: validate v0
+    """
+}

@@ -34,8 +34,20 @@ pub const null: Schema = :constant(:null)
 // A record with these fields. It may have no other keys, unless `others` says what they hold.
 pub fn record(fields: [(Text, Field)], take others: Schema = nothing) -> Schema
     fails DuplicateField {
+  claim succeeds == fields.all_distinct(field => field.0)
+  claim if succeeds {
+    result is :record(built)
+      and identical(built.others, others)
+      and built.fields.size == fields.size
+      and every (name, field) in fields { identical(built.fields.get(name), some(field)) }
+  }
+
   var by_name = Map<Text, Field>()
-  for (name, field) in fields {
+  for index, (name, field) in fields {
+    invariant every known, _ in by_name {
+      any i in 0..index { fields[i].0 == known }
+    }
+
     if by_name.has(name) { fail DuplicateField { name } }
     by_name[name] = field
   }
@@ -44,11 +56,15 @@ pub fn record(fields: [(Text, Field)], take others: Schema = nothing) -> Schema
 }
 
 pub fn required(name: Str, take schema: Schema) -> (Text, Field) {
+  claim result.0 == name and identical(result.1.schema, schema) and result.1.is_required
+
   (name, Field { schema, is_required: true })
 }
 
 // The field may be left out. That doesn't let it be null, as `nullable` does.
 pub fn optional(name: Str, take schema: Schema) -> (Text, Field) {
+  claim result.0 == name and identical(result.1.schema, schema) and not result.1.is_required
+
   (name, Field { schema, is_required: false })
 }
 

@@ -61,3 +61,7 @@ test "the order of a record's fields doesn't count in how it's written" {
   fields = [required("a", :text), optional("b", :bool)]
   expect record(fields).is_written_like(record(fields.reversed()))
 }
+
+test "a repeated field is named" {
+  expect "{DuplicateField { name: "a" }}" == `a record lists the field "a" twice`
+}

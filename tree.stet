@@ -13,7 +13,11 @@ pub data Branch { outcomes: List<Outcome>, tree: Tree }
 
 // The most probes that one document can meet.
 pub fn Tree.depth(self) -> Int {
-  @branches.map(branch => 1 + branch.tree.depth()).max() else 0
+  claim result >= 0 and every limit: Size { is_within(self, limit) == (result <= limit) }
+
+  var deepest = 0
+  for branch in @branches { deepest = max(deepest, 1 + branch.tree.depth()) }
+  deepest
 }
 
 // No way down the tree has more than this many probes.

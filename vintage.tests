@@ -44,6 +44,23 @@ test "a document without an optional field fits the releases from before and aft
   expect notes().detect_json(`{"title": "", "author": "Al"}`).fits == ["1.0", "1.1"]
 }
 
+test "a document still fits a version after any of its optional fields is taken out" (seed: u64) {
+  var rng = random.new(seed)
+  releases = random_releases(edit rng, 4, depth: 1)
+  detector = Detector(releases)
+  for (name, schema) in releases {
+    :record(listed) = schema else continue
+    :record(members) = value_near(edit rng, schema) else continue
+    if not detector.detect(:record(members)).fits.has(name) { continue }
+    for key, _ in members {
+      var fewer = members
+      fewer.swap_remove(key)
+      is_optional = not (listed.fields.get(key)?.is_required else false)
+      expect detector.detect(:record(fewer)).fits.has(name) == is_optional
+    }
+  }
+}
+
 test "the last candidate is still validated in full" {
   detection =
     notes().detect_json(`{"format": 3, "title": "", "author": {"name": ""}, "tags": ["", 7]}`)

@@ -196,13 +196,22 @@ internal spec fn alternatives(schema: Schema) -> [Schema] {
   }
 }
 
+internal spec fn is_among(schema: Schema, schemas: [Schema]) -> Bool {
+  any each in schemas { identical(each, schema) }
+}
+
 internal spec fn satisfies_any(value: Value, schemas: [Schema]) -> Bool {
   any schema in schemas { satisfies(value, schema) }
 }
 
 internal fn Schema.add_options(self, edit options: List<read Schema>) {
   from self
-  claim identical(options, old options + alternatives(self))
+  claim every option in options {
+    is_among(option, old options) or is_among(option, alternatives(self))
+  }
+
+  claim every option in old options { is_among(option, options) }
+  claim every option in alternatives(self) { is_among(option, options) }
 
   match self {
     :one_of(inner) => for option in inner { option.add_options(edit options) }

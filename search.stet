@@ -1,10 +1,12 @@
 // Searches for a value that satisfies some schemas and none of some others. The search is complete,
 // so finding nothing means that there's no such value.
 
+part proofs/search
+
 import ./document { Scalar, Value }
 import ./outcome { named_scalars, unnamed_scalars }
 import ./schema {
-  Record, Schema, alternatives, constants_in, is_right_at, records_go_by_keys, satisfies,
+  Record, Schema, alternatives, constants_in, is_among, is_right_at, records_go_by_keys, satisfies,
   satisfies_any, satisfies_record,
 }
 
@@ -87,20 +89,9 @@ fn find_scalar(fits: [read Schema], misses: [read Schema]) -> Scalar? {
   constants = constants_in(options_of(fits + misses))
   candidates = unnamed_scalars(constants) + named_scalars(constants)
   prove every scalar: Scalar {
-    if is_example(:scalar(scalar), fits, misses) {
-      any candidate in candidates { is_example(:scalar(candidate), fits, misses) }
-    }
+    any candidate in candidates { are_treated_alike(scalar, candidate, fits + misses) }
   } by {
-    if not candidates.has(scalar) {
-      stand_in = candidates[if scalar is :number(number) { Int(not number.is_integer) } else { 2 }]
-      prove every schema in fits + misses {
-        satisfies(:scalar(scalar), schema) == satisfies(:scalar(stand_in), schema)
-      } by {
-        unnamed_scalars_are_alike(scalar, stand_in, schema)
-      }
-
-      prove is_example(:scalar(stand_in), fits, misses)
-    }
+    a_candidate_stands_in(scalar, candidates, constants, fits + misses)
   }
 
   for scalar in candidates {
@@ -113,29 +104,29 @@ fn find_scalar(fits: [read Schema], misses: [read Schema]) -> Scalar? {
   none
 }
 
-proof fn unnamed_scalars_are_alike(a: Scalar, b: Scalar, schema: Schema) {
-  require match (a, b) {
-    (:number(x), :number(y)) => x.is_integer == y.is_integer
-    (:text(_), :text(_)) => true
-    else => false
-  }
-
-  require every option in alternatives(schema) {
-    if option is :constant(constant) { constant != a and constant != b }
-  }
-
-  claim satisfies(:scalar(a), schema) == satisfies(:scalar(b), schema)
-}
-
 fn options_of(schemas: [read Schema]) -> List<read Schema> {
-  claim identical(result, schemas.flat_map(schema => alternatives(schema)))
+  claim every schema in schemas {
+    every option in alternatives(schema) { is_among(option, result) }
+  }
+
   claim every option in result { option is not :one_of(_) }
   claim every value: Value {
     satisfies_any(value, result) == satisfies_any(value, schemas)
   }
 
   var options = List<read Schema>()
-  for schema in schemas { schema.add_options(edit options) }
+  for index, schema in schemas {
+    invariant every option in options {
+      any done in schemas[..index] { is_among(option, alternatives(done)) }
+    }
+
+    invariant every done in schemas[..index] {
+      every option in alternatives(done) { is_among(option, options) }
+    }
+
+    schema.add_options(edit options)
+  }
+
   options
 }
 

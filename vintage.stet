@@ -23,6 +23,7 @@ pub type Detector {
   pruned: Map<Text, Schema>,
 }
   claim is_within(@tree, max(@versions.size - 1, 0))
+  claim every name, _ in @pruned { @versions.has(name) }
   claim every name, schema in @versions {
     @pruned.get(name) is some(pruned) and is_pruning_of(pruned, schema)
   }
@@ -207,9 +208,9 @@ fn Detector.probe(self, document: Value, edit eliminations: List<Elimination>) -
   for turn in turns {
     for name in turn.dropped {
       if not dropped.has(name)
-          and @versions.has(name)
-          and objection_along(turn.path, @pruned[name], document) is some(objection) {
-        proof lone_absence_is_decisive(objection, @pruned[name], document)
+          and @pruned.get(name) is some(pruned)
+          and objection_along(turn.path, pruned, document) is some(objection) {
+        proof lone_absence_is_decisive(objection, pruned, document)
         @eliminate(name, [objection], :probe, edit eliminations)
         dropped.add(name)
       }

@@ -41,13 +41,7 @@ pub fn prune(schema: Schema) -> Schema {
     :list(each) => list_of(prune(each))
     :one_of(options) => {
       var pruned = List<Schema>()
-      for index, option in options {
-        invariant pruned.size == index
-          and every i in 0..index { is_pruning_of(pruned[i], options[i]) }
-
-        pruned.push(prune(option))
-      }
-
+      for option in options { pruned.push(prune(option)) }
       :one_of(pruned)
     }
     :record(record) => {

@@ -115,18 +115,7 @@ fn options_of(schemas: [read Schema]) -> List<read Schema> {
   }
 
   var options = List<read Schema>()
-  for index, schema in schemas {
-    invariant every option in options {
-      any done in schemas[..index] { is_among(option, alternatives(done)) }
-    }
-
-    invariant every done in schemas[..index] {
-      every option in alternatives(done) { is_among(option, options) }
-    }
-
-    schema.add_options(edit options)
-  }
-
+  for schema in schemas { schema.add_options(edit options) }
   options
 }
 
@@ -153,10 +142,6 @@ fn container_choices(schemas: [read Schema]) -> List<List<read Schema>> {
     options = options_of([schema])
     if options.any(option => option is :anything) { continue }
     containers = options.filter(option => option is :list(_) | :record(_))
-    prove every value: Value {
-      if value is not :scalar(_) { satisfies_any(value, containers) == satisfies(value, schema) }
-    }
-
     choices = extended(choices, containers)
   }
 
@@ -177,12 +162,7 @@ fn extended(choices: [List<read Schema>], options: [read Schema]) -> List<List<r
   }
 
   var all = List<List<read Schema>>()
-  for i, choice in choices {
-    invariant every value: Value {
-      satisfies_a_choice(value, all)
-        == (satisfies_a_choice(value, choices[..i]) and satisfies_any(value, options))
-    }
-
+  for choice in choices {
     spec before = all
     for j, option in options {
       invariant every value: Value {

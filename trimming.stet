@@ -43,7 +43,7 @@ pub fn trim(edit observations: List<Observation>, schema: Schema) {
         or is_decisive(each, observations, schema)
     }
 
-    if not observations.has(absence) { continue }
+    if not observations.has(absence) { continue }  // It was listed twice.
 
     // It also shows that its record is there, which may be all that it's needed for.
     holder = absence.holder()
@@ -55,7 +55,8 @@ pub fn trim(edit observations: List<Observation>, schema: Schema) {
     }
 
     rest = observations.filter(each => each != absence) + [holder]
-    prove are_consistent(rest)
+
+    // The document that `rest` leaves has the record, and so has the field.
     prove are_conclusive(rest, schema) or is_decisive(absence, observations, schema)
     prove every each in rest {
       if each.found is :missing and is_decisive(each, observations, schema) {
@@ -102,7 +103,6 @@ fn rule_out(observations: [Observation], schema: Schema) -> Bool {
 
     inner = inside(step, observations)
     if rule_out(inner, part) { return true }
-    proof part_can_be_filled(observations, step, inner, part)
   }
 
   // The proof that a document is left has to build one, with these keys.

@@ -250,7 +250,6 @@ fn Detector.eliminate(
     is_eliminated(other, eliminations) == (other == name or is_eliminated(other, old eliminations))
   }
 
-  prove are_conclusive(observations, @versions[name]) and are_fair_to(observations, @versions[name])
   prove are_absences_decisive(observations, @versions[name])
   match eliminations.find_where(each => each.stage == stage and each.observations == observations) {
     some(index) => eliminations[index].versions.push(name)
@@ -322,13 +321,11 @@ fn are_equivalent(a: Schema, b: Schema) -> Bool {
 // Returns each pair of versions that one document can fit. If there are none, `detect` never
 // returns more than one version.
 pub fn Detector.overlaps(self) -> List<Overlap> {
-  claim every overlap in result { has_true_examples(overlap, @versions) }
+  claim every each in result { has_true_examples(each, @versions) }
 
   // Each pair that shares a document is listed once, in the order of the versions.
   claim every i in 0..@versions.size { are_listed(result, @versions, i, @versions.size) }
-  claim every overlap in result {
-    pair_of(overlap, @versions).0 < pair_of(overlap, @versions).1
-  }
+  claim every each in result { pair_of(each, @versions).0 < pair_of(each, @versions).1 }
 
   claim every later in 1..result.size {
     comes_before(pair_of(result[later - 1], @versions), pair_of(result[later], @versions))
@@ -337,22 +334,26 @@ pub fn Detector.overlaps(self) -> List<Overlap> {
   var overlaps = List<Overlap>()
   for i in 0..@versions.size {
     invariant every done in 0..i { are_listed(overlaps, @versions, done, @versions.size) }
-    invariant every overlap in overlaps { pair_of(overlap, @versions).0 < i }
+    invariant every each in overlaps { pair_of(each, @versions).0 < i }
 
     for j in i + 1..@versions.size {
       invariant are_listed(overlaps, @versions, i, j)
-      invariant every overlap in overlaps { comes_before(pair_of(overlap, @versions), (i, j)) }
+      invariant every each in overlaps { comes_before(pair_of(each, @versions), (i, j)) }
 
       a = @versions.value_at(i)
       b = @versions.value_at(j)
       fits_both = example([a, b], []) else continue
-      overlaps.push(Overlap {
+      overlap = Overlap {
         first: @versions.key_at(i),
         second: @versions.key_at(j),
         fits_both,
         only_first: example([a], [b]),
         only_second: example([b], [a]),
-      })
+      }
+
+      // This keeps the proof quick.
+      prove has_true_examples(overlap, @versions)
+      overlaps.push(overlap)
     }
   }
 

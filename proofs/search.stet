@@ -27,30 +27,11 @@ proof fn a_candidate_stands_in(
   require if constants.has(scalar) or scalar is :null | :bool(_) { candidates.has(scalar) }
   claim any candidate in candidates { are_treated_alike(scalar, candidate, schemas) }
 
-  if candidates.has(scalar) {
-    prove are_treated_alike(scalar, scalar, schemas)
-  } else {
+  // A scalar that no schema names is treated like any other of its kind.
+  if not candidates.has(scalar) {
     stand_in = candidates[if scalar is :number(number) { Int(not number.is_integer) } else { 2 }]
     prove every schema in schemas {
       satisfies(:scalar(scalar), schema) == satisfies(:scalar(stand_in), schema)
-    } by {
-      unnamed_scalars_are_alike(scalar, stand_in, schema)
     }
-
-    prove are_treated_alike(scalar, stand_in, schemas)
   }
-}
-
-proof fn unnamed_scalars_are_alike(a: Scalar, b: Scalar, schema: Schema) {
-  require match (a, b) {
-    (:number(x), :number(y)) => x.is_integer == y.is_integer
-    (:text(_), :text(_)) => true
-    else => false
-  }
-
-  require every option in alternatives(schema) {
-    if option is :constant(constant) { constant != a and constant != b }
-  }
-
-  claim satisfies(:scalar(a), schema) == satisfies(:scalar(b), schema)
 }

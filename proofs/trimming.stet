@@ -40,16 +40,6 @@ spec fn can_fill_if_entered(observations: [Observation], schema: Schema, step: S
   }
 }
 
-proof fn part_can_be_filled(
-  observations: [Observation],
-  step: Step,
-  inner: [Observation],
-  part: Schema,
-) {
-  require is_inside(inner, step, observations)
-  claim are_conclusive(inner, part) or can_fill(observations, step, part)
-}
-
 proof fn a_document_is_left(
   observations: [Observation],
   steps: [Step],
@@ -64,14 +54,10 @@ proof fn a_document_is_left(
   require if schema is :record(record) { record.fields.size + steps.size <= most_keys }
   claim not are_conclusive(observations, schema)
 
-  prove suits_the_top(schema, observations[0].path, observations[0].found)
-  prove is_found(document, observations[0].path, observations[0].found)
-
   if schema is :list(each) {
-    prove document is :list(_)
     if document is :list(items) {
+      // An observed item can be repeated to fill the list. With none, an empty list will do.
       size = if any step in steps { is_entered(observations, step) } { items.size } else { 0 }
-      prove every index in 0..size { can_fill(observations, :item(index), each) }
       items_exist(observations, each, size)
       prove every filled: List<Value> {
         if are_items(filled, observations, each, size) {
@@ -81,28 +67,13 @@ proof fn a_document_is_left(
     }
   } else {
     if schema is :record(record) {
-      prove document is :record(_)
       places = record.fields.entry_list().map(field => Step.key(field.key)) + steps
-      prove every key: Text {
-        if is_needed(observations, record, key) { places.has(:key(key)) }
-      }
-
-      prove every key: Text {
-        if is_needed(observations, record, key) {
-          can_fill(observations, :key(key), record.schema_of(key))
-        }
-      }
-
       members_exist(observations, record, places)
       prove every members: Map<Text, Value> {
         if are_members(members, observations, record, places) {
           satisfies(:record(members), schema) and are_true_of(observations, :record(members))
         }
-      } by {
-        records_go_by_keys(:record(members), schema)
       }
-    } else {
-      prove satisfies(document, schema)
     }
   }
 }
@@ -192,8 +163,6 @@ proof fn members_exist(observations: [Observation], record: Record, places: [Ste
         } by {
           prove are_members(with_member(members, key, member), observations, record, places)
         }
-      } else {
-        prove are_members(members, observations, record, places)
       }
     }
   }
@@ -219,14 +188,6 @@ internal proof fn lone_absence_is_decisive(absence: Observation, schema: Schema,
 
     holder_decides(document, absence.path)
     holder_can_be_there(holder.path, holder.found, schema, document)
-    prove every value: Value {
-      if is_found(value, holder.path, holder.found) and satisfies(value, schema) {
-        is_decisive(absence, [absence], schema)
-      }
-    } by {
-      holder_decides(value, absence.path)
-      prove not are_true_of([absence], value)
-    }
   }
 }
 

@@ -10,8 +10,8 @@
 ## Rules that must always hold
 1. A version that my document satisfies is never eliminated, and when several fit, I get them all.
 2. Every version that I'm told fits really does, down to the last field.
-3. Every other version comes with observations that are true of my document, and that are enough to rule it out.
-4. Leaving out an optional field is never held against a version that allows it.
+3. Every other version is named once, with observations that are true of my document, and that are enough to rule it out.
+4. Leaving out an optional field is never held against a version that allows it. A field is only called missing if the version has a document with that field which matches all the other observations.
 5. Versions are called indistinguishable exactly when no document tells them apart.
 6. The tree stays short: a document never meets more probes than there are versions, less one.
 
@@ -19,6 +19,8 @@
 - Numbers are compared by their exact values. So 1.0 and 1e2 are integers, and 3.0 matches the constant 3.
 - An optional field may be left out, but may be null only if its schema says so.
 - A JSON object that repeats a key is refused, and so is JSON that's nested more than 10,000 levels deep, is 1 GiB or more, or isn't UTF-8.
+- `from_json` refuses a repeated key and half a surrogate pair too, even if my parser allowed them. A `json.Tree` has already lost both, so it can't see them there.
+- A record that no document can satisfy is faulted for being there, and not for what it lacks.
 - A record can't list a field twice.
 - `fits`, the groups and the overlaps keep the order in which the releases were given.
 - A version is eliminated for one reason, and not for all that's wrong with the document. Versions with the same reason, at the same stage, share an entry.

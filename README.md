@@ -34,7 +34,7 @@ demo/main.stet is a longer example, which also prints the tree.
 | Call | What it gives |
 |-|-|
 | `Detector(releases)` | A detector, to build once and reuse. It fails if two releases share a name, or if no document can satisfy one. |
-| `detect_json(source)` | The `fits`, which may be none or several, and the `eliminations`. Each of those has `versions`, the `observations` that rule them out, and the `stage` that made them. It fails only on JSON that it can't read. |
+| `detect_json(source)` | The `fits`, which may be none or several, and the `eliminations`. Each of those has `versions`, the `observations` that rule them out, and the `stage` that made them. It fails only on JSON that it can't read, which includes a repeated key and half a surrogate pair such as `"\ud800"`. |
 | `detect(value)` | The same for a `document.Value`. Make one from parsed JSON with `document.from_json`, or build it from another format. |
 | `indistinguishable()` | The groups of versions that have exactly the same documents. |
 | `overlaps()` | Each pair of versions that one document can fit, with an example of that, and of a document that fits only one of them where there is any. |
@@ -55,18 +55,24 @@ A schema has no ranges or patterns, and can't refer to itself. Use `:anything` b
 
 ## What's proved
 These hold for every schema and every document, whenever the call returns.
-- `fits` has exactly the versions that the document satisfies. None of those is ever eliminated, and every other version is.
+- `fits` has exactly the versions that the document satisfies, in the order that you gave them. None of those is ever eliminated, and every other version is. Each version is named once, in `fits` or in one elimination.
 - An elimination's observations are true of the document, and no document of which they're all true satisfies the versions that it names.
-- A field is only cited as missing against a version that marks it required. Where the version has alternatives, at least one of them does.
-- A document meets fewer probes than there are versions.
+- A field is only cited as missing if its absence makes the difference. The version marks it required, in at least one alternative, and has a document that has the field and matches all of the other observations.
+- `indistinguishable` puts two versions in one group exactly when no document tells them apart, and names no version twice.
+- `overlaps` lists exactly the pairs that one document can fit, once each and in order. Its examples are right, and `only_first` or `only_second` is none only if there's no such document.
+- `Detector` refuses releases exactly when two share a name or no document satisfies one, and names one that's at fault.
+- `record` keeps the fields that it's given, and fails exactly when two share a name. `required` and `optional` mark a field as they say.
+- `detect_json` gives the answer of `detect` for the document that was read, and fails exactly when reading does. It refuses any source in which the JSON library finds half a surrogate pair.
+- No way down the tree has more probes than there are versions, less one. With no versions, it has none.
 
-## What's checked or tested
-- Each example in an overlap is checked against both schemas on every call.
-- That the search never misses an example is only tested, against random documents and against every document of a small world. `indistinguishable`, and the lack of an overlap or an example, rest on that.
-- With alternatives, it's only tested that a missing field isn't cited when the other observations are enough without it.
-- Reading JSON, deciding which numbers are integers, the functions that build schemas, the order of `fits`, the choice of probes, the limit on their number and all printing are only tested.
+## Where the proofs stop
+- They start from a `Value`. Reading JSON into one, and deciding which numbers are equal or are integers, are only tested, against the JSON library and against many spellings of each number.
+- They don't show that a call returns. That's only tested, on random schemas, and by test/real_size.stet on large and deep inputs. A record of about four billion fields is refused by a panic, since the proofs need room to build a document for it.
+- They don't say that the tree is any good. Its choice of probes, the limit on their number, and that each drops the versions it should are only tested. A bad tree can't change `fits`.
+- It's only tested that an explanation needs each thing that it cites as present, and that it blames what's present before what's missing.
+- The order of the groups and of their versions, the other functions that build schemas, and all printing are only tested.
 
 ## Speed
-The tree is built greedily, so it's short but not always the shortest. For 50 releases of 100 to 250 fields, building a detector took 0.03 s, and `indistinguishable` and `overlaps` took under 0.2 s each. For 200 releases of up to 800 fields, building took 0.3 s, and those two took 2 to 7 s. A 42 MB document took 1 s to read, and 0.3 s to detect among three versions.
+A detector holds each schema twice, as given and without the records that no document can satisfy. The tree is built greedily, so it's short but not always the shortest. For 50 releases of 100 to 250 fields, building a detector took 0.03 s, and `indistinguishable` and `overlaps` took under 0.2 s each. For 200 releases of up to 800 fields, building took 0.3 s, and those two took 2 to 7 s. A 42 MB document took 1 s to read, and 0.3 s to detect among three versions.
 
 `indistinguishable` and `overlaps` compare every pair of versions, and can take exponential time if a schema has many alternative records with no constant to tell them apart. Detection never does that search.

@@ -72,6 +72,8 @@ These hold for every schema and every document, whenever the call returns.
 - It's only tested that an explanation needs each thing that it cites as present, and that it blames what's present before what's missing.
 - The order of the groups and of their versions, the other functions that build schemas, and all printing are only tested.
 
+A program that imports the package proves some of these claims again, which takes about a minute the first time. After changing a proof, run slow/imported.sh to see that this still passes.
+
 ## Speed
 A detector holds each schema twice, as given and without the records that no document can satisfy. The tree is built greedily, so it's short but not always the shortest. For 50 releases of 100 to 250 fields, building a detector took 0.03 s, and `indistinguishable` and `overlaps` took under 0.2 s each. For 200 releases of up to 800 fields, building took 0.3 s, and those two took 2 to 7 s. A 42 MB document took 1 s to read, and 0.3 s to detect among three versions.
 

@@ -242,7 +242,20 @@ internal fn Schema.is_written_like(self, other: Schema) -> Bool {
     (:integer, :integer) | (:number, :number) => true
     (:constant(a), :constant(b)) => a == b
     (:list(a), :list(b)) => a.is_written_like(b)
-    (:record(a), :record(b)) => a.is_written_like(b)
+    (:record(a), :record(b)) => {
+      if not a.is_written_like(b) { return false }
+
+      // A program that imports this package needs this step for its own proof.
+      prove every value: Value { satisfies(value, self) == satisfies(value, other) } by {
+        records_go_by_keys(value, self)
+        records_go_by_keys(value, other)
+        if value is :record(members) {
+          prove every key: Text { is_right_at(key, members, a) == is_right_at(key, members, b) }
+        }
+      }
+
+      true
+    }
     (:one_of(a), :one_of(b)) => {
       if a.size != b.size { return false }
       for index, option in a {

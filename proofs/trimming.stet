@@ -128,7 +128,7 @@ spec fn are_members(
 }
 
 spec fn with_member(members: Map<Text, Value>, key: Text, member: Value) -> Map<Text, Value> {
-  require members.size < most_keys
+  require members.size < most_keys and key.size <= Size.max_items()
 
   var more = members
   more.put(key, member)
@@ -192,6 +192,7 @@ internal proof fn lone_absence_is_decisive(absence: Observation, schema: Schema,
 }
 
 proof fn holder_can_be_there(path: List<Step>, holder: Found, schema: Schema, document: Value) {
+  require path.size <= Size.max_items()
   require is_pruned(schema) and holder is :list | :record
   require may_hold(schema, path, holder) and is_found(document, path, holder)
   claim any value: Value { satisfies(value, schema) and is_found(value, path, holder) }

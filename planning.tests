@@ -1,6 +1,8 @@
 import random
-import ./samples { random_record }
+import ./observation { contradicts, look }
+import ./samples { random_record, random_schema, value_near }
 import ./schema { exact_int, exact_text, list_of, nullable, optional, record, required }
+import ./tree { Turn }
 
 // The versions are named by their positions.
 fn planned(schemas: [Schema], probes_per_version: u16 = 8) -> Tree {
@@ -96,4 +98,27 @@ test "a place inside a list is unreachable when the list is empty" {
       true or false: validate v1
       text: validate v0
     """
+}
+
+test "a probe drops every version that its finding rules out, and none that fits" (seed: u64) {
+  var rng = random.new(seed)
+  schemas = List.filled_by(6, _ => random_schema(edit rng, 3))
+  tree = planned(schemas)
+  for source in schemas {
+    value = value_near(edit rng, source)
+    var turns = List<Turn>(), dropped = Set<Text>()
+    tree.walk(value, edit turns)
+    for turn in turns {
+      for index, schema in schemas {
+        if dropped.has("v{index}") { continue }
+        is_dropped = turn.dropped.has("v{index}")
+        expect not (is_dropped and schema.accepts(value))
+        if look(value, turn.path) is some(found) {
+          expect is_dropped == contradicts(schema, turn.path, found)
+        }
+      }
+
+      dropped.extend(turn.dropped)
+    }
+  }
 }

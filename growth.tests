@@ -1,0 +1,26 @@
+// The proofs don't say how long a call takes. These tests fail, by running out of time, if the
+// work grows much faster than the schemas or the document do.
+
+import ./schema { Schema, optional, record }
+import ./vintage { Detector }
+
+// Ten fields are named at one level, and every other level is a map, whose keys may be anything.
+fn named_at(level: Int, levels: Int) -> Schema {
+  var schema = Schema.text
+  for each in reverse 0..levels {
+    schema = if each == level {
+      record(List.filled_by(10, n => optional("k{n}", :anything)))
+    } else {
+      record([], others: schema)
+    }
+  }
+
+  schema
+}
+
+test "fields that are named at different levels of nested maps don't multiply" {
+  names = List.filled_by(8, n => "v{n}")
+  var releases = List<(Str, Schema)>()
+  for level, name in names { releases.push((name, named_at(level, names.size))) }
+  expect Detector(releases).detect_json(`{"k0": {"k1": 5}}`).fits == ["v0", "v1"]
+}

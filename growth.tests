@@ -1,6 +1,8 @@
 // The proofs don't say how long a call takes. These tests fail, by running out of time, if the
 // work grows much faster than the schemas or the document do.
 
+import random
+import ./samples { tall_schema }
 import ./schema { Schema, optional, record }
 import ./vintage { Detector }
 
@@ -23,4 +25,10 @@ test "fields that are named at different levels of nested maps don't multiply" {
   var releases = List<(Str, Schema)>()
   for level, name in names { releases.push((name, named_at(level, names.size))) }
   expect Detector(releases).detect_json(`{"k0": {"k1": 5}}`).fits == ["v0", "v1"]
+}
+
+test "a detector is built for any small schemas, however they're nested" (seed: u64) {
+  var rng = random.new(seed)
+  detector = Detector(["a", "b", "c"].map(name => (name, tall_schema(edit rng, 50))))
+  expect detector.versions.size == 3
 }

@@ -1,4 +1,6 @@
+import random
 import ./observation { path_text }
+import ./samples { tall_schema }
 import ./schema { exact_text, list_of, optional, record, required }
 
 // Returns each probe's place, and the survivors of its splits.
@@ -50,4 +52,20 @@ test "an outcome says whether the places in and beside it can be reached" {
   expect not prevents(a_c, :unreachable, a_b, :unreachable)
   expect not prevents(a + [:item(0)], :missing, a_b, :unreachable)
   expect not prevents([:key("z")], :missing, a_b, each(Outcome.missing, Outcome.unreachable))
+}
+
+fn fields_and_lists(schema: Schema) -> Int {
+  match schema {
+    :list(each) => 1 + fields_and_lists(each)
+    :one_of(options) => options.sum(option => fields_and_lists(option))
+    :record(listed) => fields_and_lists(listed.others)
+      + listed.fields.values().sum(field => 1 + fields_and_lists(field.schema))
+    else => 0
+  }
+}
+
+test "there's at most a probe for the document, and one for each field and list" (seed: u64) {
+  var rng = random.new(seed)
+  versions = List.filled_by(3, _ => tall_schema(edit rng, 8))
+  expect find_probes(versions).size <= 1 + versions.sum(version => fields_and_lists(version))
 }

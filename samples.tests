@@ -2,7 +2,7 @@
 
 import random { Rng }
 import ./document { Scalar, Value, parse_json }
-import ./schema { Field, Schema, list_of, nothing, record }
+import ./schema { Field, Schema, list_of, nothing, optional, record }
 
 const keys: List<Text> = ["a", "b", "c"]
 const scalars = ["null", "true", "false", "0", "1", "0.5", `"x"`, `"y"`]
@@ -40,6 +40,22 @@ pub fn random_record(edit rng: Rng, depth: Int) -> Schema {
   }
 
   record(fields, others)
+}
+
+// Returns a small schema that's very deep, since only one part of each level leads further down.
+pub fn tall_schema(edit rng: Rng, levels: Int) -> Schema {
+  var schema = Schema.text
+  for _ in 0..levels {
+    fields = keys.map(key => optional(key, random_schema(edit rng, 0)))
+    is_required = rng.chance(0.5)
+    schema = match rng.below(4) {
+      0 => list_of(schema)
+      1 => record(fields + [("next", Field { schema, is_required })])
+      else => :one_of([record(fields), record(fields[..rng.below(2)], others: schema)])
+    }
+  }
+
+  schema
 }
 
 // Returns a value that follows the schema, apart from the occasional slip.

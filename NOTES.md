@@ -24,5 +24,5 @@
 - A record can't list a field twice.
 - `fits`, the groups and the overlaps keep the order in which the releases were given.
 - A version is eliminated for one reason, and not for all that's wrong with the document. Versions with the same reason, at the same stage, share an entry.
-- A probe looks at the first item of a list. Validation looks at them all.
+- A probe looks at the first item of a list. It looks for the fields of a record's `others` under one key, the first that's named elsewhere. Validation looks at them all.
 - Validation cites a missing field only if nothing that's present is at fault.

@@ -12,21 +12,24 @@ pub data Probe { path: List<Step>, splits: List<Split> }
 pub data Split { outcomes: List<Outcome>, survivors: List<Size> }
 
 // Returns a probe for each place that tells some versions apart. A list is probed by its first
-// item.
+// item. What a record's `others` holds is likewise only looked into under one key, or the places
+// would multiply with each level.
 pub fn find_probes(versions: [Schema]) -> List<Probe> {
   var probes = List<Probe>(), options = List<read Schema>()
   for version in versions { version.add_options(edit options) }
-  visit(edit probes, versions, [], options, List.filled(versions.size, false))
+  visit(edit probes, versions, [], options, options, List.filled(versions.size, false))
   probes
 }
 
-// `options` has all that any version may hold at the path, and `may_not_reach` says which versions
-// allow a document where the path is unreachable.
+// `options` has all that any version may hold at the path, and `leads` has those of them whose
+// fields and items are to be visited. `may_not_reach` says which versions allow a document where
+// the path is unreachable.
 fn visit(
   edit probes: List<Probe>,
   versions: [Schema],
   path: [Step],
   options: [read Schema],
+  leads: [read Schema],
   may_not_reach: [Bool],
 ) {
   var splits: List<Split> = [
@@ -40,14 +43,17 @@ fn visit(
 
   if Probe.of(path, splits) is some(probe) { probes.push(probe) }
 
-  for step in steps_into(options) {
-    var inner = List<read Schema>()
-    for option in options {
-      match (option, step) {
-        (:list(each), :item(_)) => each.add_options(edit inner)
-        (:record(record), :key(key)) => record.schema_of(key).add_options(edit inner)
-        else => {}
+  var has_entered_others = List.filled(leads.size, false)
+  for step in steps_into(leads) {
+    var inner = List<read Schema>(), inner_leads = List<read Schema>()
+    for option in options { add_options_at(step, option, edit inner) }
+    for index, lead in leads {
+      if lead is :record(record) and step is :key(key) and not record.fields.has(key) {
+        if has_entered_others[index] { continue }
+        has_entered_others[index] = true
       }
+
+      add_options_at(step, lead, edit inner_leads)
     }
 
     var may_stop_here = List.filled(versions.size, false)
@@ -57,7 +63,17 @@ fn visit(
     }
 
     // allow(may-not-terminate): each call's options are parts of its caller's.
-    visit(edit probes, versions, path + [step], inner, may_stop_here)
+    visit(edit probes, versions, path + [step], inner, inner_leads, may_stop_here)
+  }
+}
+
+fn add_options_at(step: Step, holder: Schema, edit options: List<read Schema>) {
+  from holder
+
+  match (holder, step) {
+    (:list(each), :item(_)) => each.add_options(edit options)
+    (:record(record), :key(key)) => record.schema_of(key).add_options(edit options)
+    else => {}
   }
 }
 

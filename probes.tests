@@ -34,6 +34,12 @@ test "a constant that a version allows under any key counts at another version's
   expect probe.splits.has(Split { outcomes: [:constant(:text("x"))], survivors: [0, 1] })
 }
 
+test "what a map holds is looked into under the first key that another version names" {
+  map = record([], others: record([required("id", :text)]))
+  named = record(["a", "b"].map(key => required(key, record([], others: :anything))))
+  expect find_probes([map, named]).map(probe => path_text(probe.path)) == ["$.a", "$.a.id", "$.b"]
+}
+
 test "a place inside a list may be unreachable, since the list may be empty" {
   versions = [:text, Schema.bool].map(schema => list_of(record([required("a", schema)])))
   probes = find_probes(versions)

@@ -3,7 +3,7 @@
 
 import random
 import ./samples { tall_schema }
-import ./schema { Schema, optional, record }
+import ./schema { Schema, exact_int, optional, record }
 import ./vintage { Detector }
 
 // Ten fields are named at one level, and every other level is a map, whose keys may be anything.
@@ -31,4 +31,17 @@ test "a detector is built for any small schemas, however they're nested" (seed: 
   var rng = random.new(seed)
   detector = Detector(["a", "b", "c"].map(name => (name, tall_schema(edit rng, 50))))
   expect detector.versions.size == 3
+}
+
+fn events(count: Size) -> Schema {
+  :one_of(List.filled_by(count, n => {
+    fields = [optional("x{n}", :text), optional("y{n}", :integer), optional("kind", exact_int(n))]
+    record(fields, others: :anything)
+  }))
+}
+
+test "a release that adds one to forty alternatives is compared with the last" {
+  detector = Detector([("1", events(40)), ("2", events(41))])
+  expect detector.indistinguishable().is_empty()
+  expect detector.overlaps().map(overlap => "{overlap}") == ["every document of 1 fits 2 too"]
 }

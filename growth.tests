@@ -2,8 +2,9 @@
 // work grows much faster than the schemas or the document do.
 
 import random
-import ./samples { tall_schema }
-import ./schema { Schema, exact_int, optional, record }
+import ./samples { random_schema, tall_schema }
+import ./schema { Field, Schema, exact_int, list_of, nullable, optional, record, required }
+import ./search { example }
 import ./vintage { Detector }
 
 // Ten fields are named at one level, and every other level is a map, whose keys may be anything.
@@ -44,4 +45,53 @@ test "a release that adds one to forty alternatives is compared with the last" {
   detector = Detector([("1", events(40)), ("2", events(41))])
   expect detector.indistinguishable().is_empty()
   expect detector.overlaps().map(overlap => "{overlap}") == ["every document of 1 fits 2 too"]
+}
+
+// Returns a schema that allows all that this one does, as a later release would.
+fn widened(edit rng: random.Rng, schema: Schema) -> Schema {
+  wider = match schema {
+    :integer => [Schema.integer, Schema.number][rng.below(2)]
+    :list(each) => list_of(widened(edit rng, each))
+    :record(listed) => {
+      fields = listed.fields.map(
+        (key, field) => (
+          key,
+          Field {
+            schema: widened(edit rng, field.schema),
+            is_required: field.is_required and rng.chance(0.8),
+          },
+        )
+      )
+
+      others = widened(edit rng, listed.others)
+      record(fields + [optional("added", others)], others)
+    }
+    :one_of(options) => {
+      var shuffled = options.map(option => widened(edit rng, option))
+      rng.shuffle(edit shuffled)
+      :one_of(shuffled)
+    }
+    else => schema
+  }
+
+  if rng.chance(0.1) { nullable(wider) } else { wider }
+}
+
+// One document can fit most of these alternatives, which is the hardest case for the search.
+test "a release that only allows more is compared with the last, however many alternatives" (
+  seed: u64,
+) {
+  var rng = random.new(seed)
+  alternatives: Schema = :one_of(List.filled_by(30, n => {
+    fields = ["x{n}", "y{n}", "z{n}"].map(key => optional(key, random_schema(edit rng, 1)))
+    record(fields, others: :anything)
+  }))
+
+  earlier = match rng.below(3) {
+    0 => alternatives
+    1 => list_of(alternatives)
+    else => record([required("body", alternatives)])
+  }
+
+  expect example([earlier], [widened(edit rng, earlier)]) is none
 }

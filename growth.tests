@@ -78,9 +78,7 @@ fn widened(edit rng: random.Rng, schema: Schema) -> Schema {
 }
 
 // One document can fit most of these alternatives, which is the hardest case for the search.
-test "a release that only allows more is compared with the last, however many alternatives" (
-  seed: u64,
-) {
+test "any release that only allows more is compared with the last" (seed: u64) {
   var rng = random.new(seed)
   alternatives: Schema = :one_of(List.filled_by(30, n => {
     fields = ["x{n}", "y{n}", "z{n}"].map(key => optional(key, random_schema(edit rng, 1)))

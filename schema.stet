@@ -233,33 +233,46 @@ pub spec fn have_same_documents(a: Schema, b: Schema) -> Bool {
   every value: Value { satisfies(value, a) == satisfies(value, b) }
 }
 
-// This is `==`, written out so that a proof can follow it through a record's fields.
-internal fn Schema.is_written_like(self, other: Schema) -> Bool {
-  claim if result { have_same_documents(self, other) }
+internal spec fn is_subset(a: Schema, b: Schema) -> Bool {
+  every value: Value { satisfies(value, b) or not satisfies(value, a) }
+}
+
+// Whether each part of this schema is allowed by the same part of the other, or by one alternative
+// there. That's quick to see, but misses what it takes several alternatives to allow.
+//
+// The other's alternatives are tried from `position` on, since most keep their places.
+internal fn Schema.is_plainly_within(self, other: Schema, position: Size = 0) -> Bool {
+  claim if result { is_subset(self, other) }
 
   match (self, other) {
-    (:anything, :anything) | (:bool, :bool) | (:text, :text) => true
-    (:integer, :integer) | (:number, :number) => true
-    (:constant(a), :constant(b)) => a == b
-    (:list(a), :list(b)) => a.is_written_like(b)
-    (:record(a), :record(b)) => {
-      if not a.is_written_like(b) { return false }
-
-      // A program that imports this package needs this step for its own proof.
-      prove every value: Value { satisfies(value, self) == satisfies(value, other) } by {
-        records_go_by_keys(value, self)
-        records_go_by_keys(value, other)
-        if value is :record(members) {
-          prove every key: Text { is_right_at(key, members, a) == is_right_at(key, members, b) }
-        }
+    (_, :anything) | (:bool, :bool) | (:text, :text) => true
+    (:integer, :integer) | (:integer | :number, :number) => true
+    (:one_of(options), _) => {
+      for index, option in options {
+        if not option.is_plainly_within(other, index) { return false }
       }
 
       true
     }
-    (:one_of(a), :one_of(b)) => {
-      if a.size != b.size { return false }
-      for index, option in a {
-        if not option.is_written_like(b[index]) { return false }
+    (_, :one_of(options)) => {
+      start = min(position, options.size)
+      options[start..].any(option => @is_plainly_within(option, position))
+        or options[..start].any(option => @is_plainly_within(option, position))
+    }
+    (:constant(scalar), _) => other.accepts_scalar(scalar)
+    (:list(a), :list(b)) => a.is_plainly_within(b)
+    (:record(a), :record(b)) => {
+      if not a.is_plainly_within(b) { return false }
+
+      // A program that imports this package needs this step for its own proof.
+      prove every value: Value { satisfies(value, other) or not satisfies(value, self) } by {
+        records_go_by_keys(value, self)
+        records_go_by_keys(value, other)
+        if value is :record(members) {
+          prove every key: Text {
+            is_right_at(key, members, b) or not is_right_at(key, members, a)
+          }
+        }
       }
 
       true
@@ -268,22 +281,33 @@ internal fn Schema.is_written_like(self, other: Schema) -> Bool {
   }
 }
 
-fn Record.is_written_like(self, other: Record) -> Bool {
+fn Record.is_plainly_within(self, other: Record) -> Bool {
   claim if result {
-    every key: Text {
-      @requires(key) == other.requires(key)
-        and have_same_documents(@schema_of(key), other.schema_of(key))
-    }
+    every key: Text { is_subset_at(key, self, other) }
   }
 
-  if @fields.size != other.fields.size or not @others.is_written_like(other.others) { return false }
-  for key, field in @fields {
-    twin = other.fields.get(key) else return false
-    if field.is_required != twin.is_required or not field.schema.is_written_like(twin.schema) {
-      return false
-    }
+  for key, _ in @fields {
+    invariant every done, _ in @fields { _rest.has(done) or is_subset_at(done, self, other) }
+
+    if not @is_plainly_within_at(key, other) { return false }
   }
 
-  proof pigeonhole(@fields.keys(), key => key, other.fields.keys())
-  true
+  for key, _ in other.fields {
+    invariant every done, _ in other.fields { _rest.has(done) or is_subset_at(done, self, other) }
+
+    if not @fields.has(key) and not @is_plainly_within_at(key, other) { return false }
+  }
+
+  @others.is_plainly_within(other.others)
+}
+
+fn Record.is_plainly_within_at(self, key: Text, other: Record) -> Bool {
+  claim if result { is_subset_at(key, self, other) }
+
+  (@requires(key) or not other.requires(key))
+    and @schema_of(key).is_plainly_within(other.schema_of(key))
+}
+
+spec fn is_subset_at(key: Text, a: Record, b: Record) -> Bool {
+  (a.requires(key) or not b.requires(key)) and is_subset(a.schema_of(key), b.schema_of(key))
 }

@@ -51,15 +51,15 @@ test "a field can't be listed twice" {
   expect record([required("a", :text), optional("a", :bool)]) fails DuplicateField { name: "a" }
 }
 
-test "schemas are written alike when they're equal" (seed: u64) {
+test "any schema is plainly within itself" (seed: u64) {
   var rng = random.new(seed)
-  schemas = List.filled_by(12, _ => random_schema(edit rng, 2))
-  expect schemas.all(a => schemas.all(b => a.is_written_like(b) == (a == b)))
+  schema = random_schema(edit rng, 3)
+  expect schema.is_plainly_within(schema)
 }
 
-test "the order of a record's fields doesn't count in how it's written" {
+test "the order of a record's fields doesn't count in what it's within" {
   fields = [required("a", :text), optional("b", :bool)]
-  expect record(fields).is_written_like(record(fields.reversed()))
+  expect record(fields).is_plainly_within(record(fields.reversed()))
 }
 
 test "a repeated field is named" {

@@ -25,7 +25,7 @@ pub fn example(fits: [read Schema], misses: [read Schema]) -> Value? {
   }
 
   // Most of a release's schema is the same as the last one's, so this saves most of the work.
-  if misses.any(miss => fits.any(fit => fit.is_written_like(miss))) { return none }
+  if is_plainly_hopeless(fits, misses) { return none }
 
   missed = options_of(misses)
   if missed.any(miss => miss is :anything) { return none }
@@ -40,6 +40,15 @@ pub fn example(fits: [read Schema], misses: [read Schema]) -> Value? {
   none
 }
 
+// Whether one of the misses plainly allows all that one of the fits does.
+fn is_plainly_hopeless(fits: [read Schema], misses: [read Schema]) -> Bool {
+  claim if result {
+    every value: Value { not is_example(value, fits, misses) }
+  }
+
+  misses.any(miss => fits.any(fit => fit.is_plainly_within(miss)))
+}
+
 fn find_container(fits: [read Schema], misses: [read Schema]) -> Value? {
   proved require every fit in fits { fit is :list(_) | :record(_) }
   proved require every miss in misses { miss is not :anything | :one_of(_) }
@@ -47,6 +56,9 @@ fn find_container(fits: [read Schema], misses: [read Schema]) -> Value? {
   claim if result is none {
     every value: Value { value is :scalar(_) or not is_example(value, fits, misses) }
   }
+
+  // The search would only find such a miss after trying every way to break the ones before it.
+  if is_plainly_hopeless(fits, misses) { return none }
 
   items = items_of(fits)
   missed_items = items_of(misses)

@@ -93,3 +93,15 @@ test "any release that only allows more is compared with the last" (seed: u64) {
 
   expect example([earlier], [widened(edit rng, earlier)]) is none
 }
+
+fn nested(levels: Int, take innermost: Schema, around: fn(Schema) -> Schema) -> Schema {
+  var schema = innermost
+  for _ in 0..levels { schema = around(schema) }
+  schema
+}
+
+test "a detector is built for required fields that are 800 levels deep" {
+  schema = nested(800, :text, inner => record([required("a", inner)]))
+  source = `{"a": `.repeat(800) + `""` + "}".repeat(800)
+  expect Detector([("1", schema), ("2", schema)]).detect_json(source).fits == ["1", "2"]
+}

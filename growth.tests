@@ -105,3 +105,29 @@ test "a detector is built for required fields that are 800 levels deep" {
   source = `{"a": `.repeat(800) + `""` + "}".repeat(800)
   expect Detector([("1", schema), ("2", schema)]).detect_json(source).fits == ["1", "2"]
 }
+
+type Nesting = list | required | optional | map | nullable | alternative
+
+fn Nesting.around(self, inner: Schema) -> Schema {
+  match self {
+    :list => list_of(inner)
+    :required => record([required("a", inner)])
+    :optional => record([optional("a", inner)])
+    :map => record([], others: inner)
+    :nullable => record([required("a", nullable(inner))])
+    :alternative => :one_of([record([required("a", inner)]), record([required("b", :text)])])
+  }
+}
+
+test "every call returns for schemas that are 800 levels deep, however they're nested" {
+  nesting = each(Nesting.all)
+  detector = Detector([
+    ("integer", nested(800, :integer, inner => nesting.around(inner))),
+    ("number", nested(800, :number, inner => nesting.around(inner))),
+  ])
+
+  [overlap] = detector.overlaps() else panic("expected one overlap")
+  only_number = overlap.only_second else panic("expected an example")
+  expect detector.detect(only_number).fits == ["number"]
+  expect detector.indistinguishable().is_empty()
+}

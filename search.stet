@@ -311,7 +311,7 @@ spec fn is_example_at(
 
 // Takes the first miss that the draft still satisfies, and tries each key that could break it.
 fn break_misses(
-  draft: Draft,
+  take draft: Draft,
   keys: Set<Text>,
   fits: [read Record],
   misses: [read Record],

@@ -131,3 +131,16 @@ test "every call returns for schemas that are 800 levels deep, however they're n
   expect detector.detect(only_number).fits == ["number"]
   expect detector.indistinguishable().is_empty()
 }
+
+// Each alternative is told by its one key, so an empty record lacks something for every one.
+fn commands(count: Size) -> Schema {
+  :one_of(List.filled_by(count, n => record([required("k{n}", :text)])))
+}
+
+test "a long list of empty records is explained by its first, among many alternatives" {
+  detection =
+    Detector([("1", list_of(commands(600)))]).detect_json("[" + `{}, `.repeat(30_000) + `{}]`)
+
+  expect detection.eliminations[0].observations.size == 600
+  expect detection.eliminations[0].observations.all(each => each.path[0] == :item(0))
+}

@@ -144,3 +144,15 @@ test "a long list of empty records is explained by its first, among many alterna
   expect detection.eliminations[0].observations.size == 600
   expect detection.eliminations[0].observations.all(each => each.path[0] == :item(0))
 }
+
+test "a document with faults throughout is explained, wherever they are" {
+  command = commands(600)
+  keys = List.filled_by(30_000, n => "\"m{n}\"")
+  (schema, source) = match each(0..3) {
+    0 => (record([], others: command), "\{{keys.map(key => "{key}: \{}").join(", ")}}")
+    1 => (list_of(list_of(command)), "[{keys.map(_ => "[\{}]").join(", ")}]")
+    else => (list_of(command), "[{keys.map(_ => "\{}").join(", ")}, 1]")
+  }
+
+  expect Detector([("1", schema)]).detect_json(source).eliminations.size == 1
+}

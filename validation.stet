@@ -65,9 +65,8 @@ pub fn explain(schema: Schema, value: Value) -> List<Observation> {
       invariant not best.is_empty() or every done in items[..index] { satisfies(done, each) }
 
       if each.accepts(item) { continue }
-      inner = under(:item(index), explain(each, item))
-      if not has_absence(inner) { return inner }
-      if best.is_empty() { best = inner }
+      if has_present_fault(each, item) { return under(:item(index), explain(each, item)) }
+      if best.is_empty() { best = under(:item(index), explain(each, item)) }
     }
     (:record(record), :record(members)) => {
       for key, member in members {
@@ -76,10 +75,10 @@ pub fn explain(schema: Schema, value: Value) -> List<Observation> {
           _rest.has(other) or satisfies(done, record.schema_of(other))
         }
 
-        if record.schema_of(key).accepts(member) { continue }
-        inner = under(:key(key), explain(record.schema_of(key), member))
-        if not has_absence(inner) { return inner }
-        if best.is_empty() { best = inner }
+        inner = record.schema_of(key)
+        if inner.accepts(member) { continue }
+        if has_present_fault(inner, member) { return under(:key(key), explain(inner, member)) }
+        if best.is_empty() { best = under(:key(key), explain(inner, member)) }
       }
 
       if record.first_missing(members) is some(key) {
@@ -133,8 +132,16 @@ fn add_new(edit observations: List<Observation>, more: [Observation]) {
   for each in more { observations.push_unique(each) }
 }
 
-fn has_absence(observations: [Observation]) -> Bool {
-  observations.any(each => each.found is :missing)
+// Whether the value would be refused even if no field were required. That's much less work to see
+// than an explanation is, and a document may have faults throughout.
+fn has_present_fault(schema: Schema, value: Value) -> Bool {
+  match (schema, value) {
+    (:one_of(options), _) => options.all(option => has_present_fault(option, value))
+    (:list(each), :list(items)) => items.any(item => has_present_fault(each, item))
+    (:record(record), :record(members)) =>
+      members.any((key, member) => has_present_fault(record.schema_of(key), member))
+    else => not schema.accepts(value)
+  }
 }
 
 // Restates observations of a part as observations of the value that holds it.

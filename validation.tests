@@ -44,7 +44,8 @@ test "an absence is only cited when nothing that's present is at fault" (seed: u
   for _ in 0..20 {
     value = value_near(edit rng, schema)
     if not schema.accepts(value) {
-      expect has_absence(explain(schema, value)) == with_all_optional(schema).accepts(value)
+      has_absence = explain(schema, value).any(each => each.found is :missing)
+      expect has_absence == with_all_optional(schema).accepts(value)
     }
   }
 }

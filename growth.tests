@@ -2,6 +2,7 @@
 // work grows much faster than the schemas or the document do.
 
 import random
+import ./document { Value }
 import ./samples { random_schema, tall_schema }
 import ./schema { Field, Schema, exact_int, list_of, nullable, optional, record, required }
 import ./search { example }
@@ -155,4 +156,15 @@ test "a document with faults throughout is explained, wherever they are" {
   }
 
   expect Detector([("1", schema)]).detect_json(source).eliminations.size == 1
+}
+
+test "a long text at the bottom of a deep document is printed" {
+  var document = Value.scalar(:text("x".repeat(40_000_000)))
+  for _ in 0..10_000 {
+    var items = List<Value>()
+    items.push(document)
+    document = :list(items)
+  }
+
+  expect "{document}".size == 40_020_002
 }

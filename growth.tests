@@ -158,13 +158,21 @@ test "a document with faults throughout is explained, wherever they are" {
   expect Detector([("1", schema)]).detect_json(source).eliminations.size == 1
 }
 
-test "a long text at the bottom of a deep document is printed" {
+test "a long text at the bottom of a deep document is printed, whatever holds it" {
+  is_in_lists = each(true, false)
   var document = Value.scalar(:text("x".repeat(40_000_000)))
   for _ in 0..10_000 {
-    var items = List<Value>()
-    items.push(document)
-    document = :list(items)
+    if is_in_lists {
+      var items = List<Value>()
+      items.push(document)
+      document = :list(items)
+    } else {
+      var members = Map<Text, Value>()
+      members["a"] = document
+      document = :record(members)
+    }
   }
 
-  expect "{document}".size == 40_020_002
+  expect "{document}".size
+    == 40_000_002 + 10_000 * (if is_in_lists { "[]" } else { `{"a": }` }).size
 }

@@ -21,13 +21,34 @@ Scalar is Shown {
 // A value is shown as JSON, on one line.
 Value is Shown {
   fn text(self) -> Text {
-    match self {
-      :scalar(scalar) => "{scalar}"
-      :list(items) => "[{items.map(item => item.text()).join(", ")}]"
-      :record(members) => {
-        parts = members.map((key, member) => "{json.quote(key)}: {member.text()}")
-        "\{{parts.join(", ")}}"
+    var text = ""
+    @write(edit text)
+    text
+  }
+}
+
+fn Value.write(self, edit text: Text) {
+  match self {
+    :scalar(scalar) => text.add("{scalar}")
+    :list(items) => {
+      text.add("[")
+      for index, item in items {
+        if index > 0 { text.add(", ") }
+        item.write(edit text)
       }
+
+      text.add("]")
+    }
+    :record(members) => {
+      var separator = ""
+      text.add("\{")
+      for key, member in members {
+        text.add("{separator}{json.quote(key)}: ")
+        member.write(edit text)
+        separator = ", "
+      }
+
+      text.add("}")
     }
   }
 }

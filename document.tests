@@ -129,3 +129,19 @@ test "a part that's missing or was left unparsed is refused" {
   expect from_json(json.parse(`{}`).at("a")) fails json.Error { .. }
   expect from_json(json.parse("[".repeat(200) + "]".repeat(200)).root()) fails json.Error { .. }
 }
+
+fn nested_tree(levels: Int, around: fn(take json.Tree) -> json.Tree) -> json.Tree {
+  var tree = json.Tree.null
+  for _ in 0..levels { tree = around(tree) }
+  tree
+}
+
+fn in_a_list(take tree: json.Tree) -> json.Tree {
+  var items = List<json.Tree>()
+  items.push(tree)
+  :list(items)
+}
+
+test "a tree that's too deep is refused, and doesn't overflow the stack" {
+  expect from_json(nested_tree(1_000_000, in_a_list).root()) fails json.Error { .. }
+}

@@ -130,12 +130,6 @@ test "a part that's missing or was left unparsed is refused" {
   expect from_json(json.parse("[".repeat(200) + "]".repeat(200)).root()) fails json.Error { .. }
 }
 
-fn nested_tree(levels: Int, around: fn(take json.Tree) -> json.Tree) -> json.Tree {
-  var tree = json.Tree.null
-  for _ in 0..levels { tree = around(tree) }
-  tree
-}
-
 fn in_a_list(take tree: json.Tree) -> json.Tree {
   var items = List<json.Tree>()
   items.push(tree)
@@ -143,5 +137,29 @@ fn in_a_list(take tree: json.Tree) -> json.Tree {
 }
 
 test "a tree that's too deep is refused, and doesn't overflow the stack" {
-  expect from_json(nested_tree(1_000_000, in_a_list).root()) fails json.Error { .. }
+  var tree = json.Tree.null
+  for _ in 0..1_000_000 { tree = in_a_list(tree) }
+  expect from_json(tree.root()) fails json.Error { .. }
+}
+
+fn in_an_object(take tree: json.Tree) -> json.Tree {
+  var object = json.parse(`{}`).root().tree()
+  _ = object.put("a", tree)
+  object
+}
+
+fn cause_of(read: fn() -> Value fails json.Error) -> json.Cause? {
+  _ = read() catch e { return e.cause }
+  none
+}
+
+test "a tree is read to exactly the depth that its text is" {
+  levels = each(9_999..=10_001)
+  has_objects = each(true, false)
+  var tree = json.parse(each("null", "[]", `{}`)).root().tree()
+  for _ in 0..levels {
+    tree = if has_objects { in_an_object(tree) } else { in_a_list(tree) }
+  }
+
+  expect cause_of(() => from_json(tree.root())) == cause_of(() => parse_json(tree.json()))
 }

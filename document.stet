@@ -92,7 +92,7 @@ pub fn parse_json(source: [u8]) -> Value fails json.Error {
 
   // This comes first, or two keys that only differ in such halves would be called a repeat.
   refuse_lone_surrogates(source)
-  convert(json.parse_with(source, json.Options { max_depth: deepest_json }).root())
+  convert(json.parse_with(source, json.Options { max_depth: deepest_json }).root(), deepest_json)
 }
 
 // Converts JSON that's already parsed, or a part of it, and refuses what `parse_json` does. For a
@@ -100,7 +100,7 @@ pub fn parse_json(source: [u8]) -> Value fails json.Error {
 pub fn from_json(node: json.Node) -> Value fails json.Error {
   refuse_lone_surrogates(node.json())
   if node.has_duplicate_names() { fail node.error("has an object that repeats a key") }
-  convert(node)
+  convert(node, deepest_json)
 }
 
 fn refuse_lone_surrogates(source: [u8]) fails json.Error {
@@ -109,17 +109,24 @@ fn refuse_lone_surrogates(source: [u8]) fails json.Error {
   }
 }
 
-fn convert(node: json.Node) -> Value fails json.Error {
-  // allow(may-not-terminate): each call is given a part of its caller's node.
+// A `json.Tree` has been through no parser, so this limits the depth too.
+fn convert(node: json.Node, levels: Size) -> Value fails json.Error {
+  decreases levels
+
   match node.value() {
+    :list(_) | :object(_) if levels == 0 => fail json.Error {
+      path: "",
+      reason: "is nested more than {deepest_json} levels deep",
+      cause: :too_deep,
+    }
     :null => :scalar(:null)
     :bool(flag) => :scalar(:bool(flag))
     :number(source) => :scalar(:number(Number.parse(source) else fail node.error("isn't a number")))
     :text(text) => :scalar(:text(text))
-    :list(items) => :list(items.map(item => convert(item)))
+    :list(items) => :list(items.map(item => convert(item, levels - 1)))
     :object(entries) => {
       var members = Map<Text, Value>()
-      for entry in entries { members[entry.name] = convert(entry.value) }
+      for entry in entries { members[entry.name] = convert(entry.value, levels - 1) }
       :record(members)
     }
     :missing => fail node.error("is missing")

@@ -68,15 +68,37 @@ pub fn optional(name: Str, take schema: Schema) -> (Text, Field) {
   (name, Field { schema, is_required: false })
 }
 
-pub fn list_of(take items: Schema) -> Schema { :list(Box.of(items)) }
+pub fn list_of(take items: Schema) -> Schema {
+  claim result is :list(each) and identical(each.value, items)
 
-pub fn nullable(take schema: Schema) -> Schema { :one_of([null, schema]) }
+  :list(Box.of(items))
+}
 
-pub fn exact_text(text: Str) -> Schema { :constant(:text(text)) }
+pub fn nullable(take schema: Schema) -> Schema {
+  claim every value: Value {
+    satisfies(value, result) == (value is :scalar(:null) or satisfies(value, schema))
+  }
+
+  :one_of([null, schema])
+}
+
+pub fn exact_text(text: Str) -> Schema {
+  claim every value: Value {
+    satisfies(value, result) == (value is :scalar(:text(found)) and found == text)
+  }
+
+  :constant(:text(text))
+}
 
 pub fn exact_int(n: Int) -> Schema { :constant(:number(Number.from_int(n))) }
 
-pub fn one_of_texts(texts: [Str]) -> Schema { :one_of(texts.map(text => exact_text(text))) }
+pub fn one_of_texts(texts: [Str]) -> Schema {
+  claim every value: Value {
+    satisfies(value, result) == (value is :scalar(:text(found)) and texts.has(found))
+  }
+
+  :one_of(texts.map(text => exact_text(text)))
+}
 
 // What it means for a value to satisfy a schema. The package's claims are stated in these terms.
 pub spec fn satisfies(value: Value, schema: Schema) -> Bool {

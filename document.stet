@@ -112,6 +112,7 @@ fn refuse_lone_surrogates(source: [u8]) fails json.Error {
 // A `json.Tree` has been through no parser, so this limits the depth too.
 fn convert(node: json.Node, levels: Size) -> Value fails json.Error {
   decreases levels
+  claim terminates
 
   match node.value() {
     :list(_) | :object(_) if levels == 0 => fail json.Error {
@@ -123,6 +124,7 @@ fn convert(node: json.Node, levels: Size) -> Value fails json.Error {
     :bool(flag) => :scalar(:bool(flag))
     :number(source) => :scalar(:number(Number.parse(source) else fail node.error("isn't a number")))
     :text(text) => :scalar(:text(text))
+    // allow(deep-input): `levels` limits the depth.
     :list(items) => :list(items.map(item => convert(item, levels - 1)))
     :object(entries) => {
       var members = Map<Text, Value>()

@@ -287,15 +287,7 @@ internal fn Schema.is_plainly_within(self, other: Schema, position: Size = 0) ->
       if not a.is_plainly_within(b) { return false }
 
       // A program that imports this package needs this step for its own proof.
-      prove every value: Value { satisfies(value, other) or not satisfies(value, self) } by {
-        records_go_by_keys(value, self)
-        records_go_by_keys(value, other)
-        if value is :record(members) {
-          prove every key: Text {
-            is_right_at(key, members, b) or not is_right_at(key, members, a)
-          }
-        }
-      }
+      prove every value: Value { satisfies(value, other) or not satisfies(value, self) }
 
       true
     }

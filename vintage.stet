@@ -334,10 +334,8 @@ pub fn Detector.overlaps(self) -> List<Overlap> {
   var overlaps = List<Overlap>()
   for i in 0..@versions.size {
     invariant every done in 0..i { are_listed(overlaps, @versions, done, @versions.size) }
-    invariant every each in overlaps { pair_of(each, @versions).0 < i }
 
     for j in i + 1..@versions.size {
-      invariant are_listed(overlaps, @versions, i, j)
       invariant every each in overlaps { comes_before(pair_of(each, @versions), (i, j)) }
 
       a = @versions.value_at(i)

@@ -65,8 +65,13 @@ pub fn explain(schema: Schema, value: Value) -> List<Observation> {
       invariant not best.is_empty() or every done in items[..index] { satisfies(done, each) }
 
       if each.accepts(item) { continue }
-      if has_present_fault(each, item) { return under(:item(index), explain(each, item)) }
-      if best.is_empty() { best = under(:item(index), explain(each, item)) }
+      is_present_fault = has_present_fault(each, item)
+      if not is_present_fault and not best.is_empty() { continue }
+      best = under(:item(index), explain(each, item))
+
+      // A program that imports this package needs this step for its own proof.
+      prove are_conclusive(best, schema)
+      if is_present_fault { return best }
     }
     (:record(record), :record(members)) => {
       for key, member in members {
@@ -77,8 +82,13 @@ pub fn explain(schema: Schema, value: Value) -> List<Observation> {
 
         inner = record.schema_of(key)
         if inner.accepts(member) { continue }
-        if has_present_fault(inner, member) { return under(:key(key), explain(inner, member)) }
-        if best.is_empty() { best = under(:key(key), explain(inner, member)) }
+        is_present_fault = has_present_fault(inner, member)
+        if not is_present_fault and not best.is_empty() { continue }
+        best = under(:key(key), explain(inner, member))
+
+        // This one is for such a program too.
+        prove are_conclusive(best, schema)
+        if is_present_fault { return best }
       }
 
       if record.first_missing(members) is some(key) {

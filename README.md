@@ -61,20 +61,22 @@ These hold for every schema and every document, whenever the call returns.
 - `indistinguishable` puts two versions in one group exactly when no document tells them apart, and names no version twice.
 - `overlaps` lists exactly the pairs that one document can fit, once each and in order. Its examples are right, and `only_first` or `only_second` is none only if there's no such document.
 - `Detector` refuses releases exactly when two share a name or no document satisfies one, and names one that's at fault.
-- `record` keeps the fields that it's given, and fails exactly when two share a name. `required` and `optional` mark a field as they say.
+- `record` keeps the fields that it's given, and fails exactly when two share a name. `required` and `optional` mark a field as they say. `list_of`, `nullable`, `exact_text` and `one_of_texts` allow just the values that they say.
 - `detect_json` gives the answer of `detect` for the document that was read, and fails exactly when reading does. It refuses any source in which the JSON library finds half a surrogate pair.
 - No way down the tree has more probes than there are versions, less one. With no versions, it has none.
 
 ## Where the proofs stop
 - They start from a `Value`. Reading JSON into one, and deciding which numbers are equal or are integers, are only tested, against the JSON library and against many spellings of each number.
-- They don't show that a call returns. That's only tested, on random schemas, and by test/real_size.stet on large and deep inputs. A record of about four billion fields is refused by a panic, since the proofs need room to build a document for it.
+- They don't show that a call returns. That, and how soon, are only tested: on random schemas, and by growth.tests and test/real_size.stet on large, deep and awkward inputs. A record of about four billion fields is refused by a panic, since the proofs need room to build a document for it.
 - They don't say that the tree is any good. Its choice of probes, the limit on their number, and that each drops the versions it should are only tested. A bad tree can't change `fits`.
 - It's only tested that an explanation needs each thing that it cites as present, and that it blames what's present before what's missing.
-- The order of the groups and of their versions, the other functions that build schemas, and all printing are only tested.
+- The order of the groups and of their versions, `exact_int`, and all printing are only tested.
 
 A program that imports the package proves some of these claims again, which takes about a minute the first time. After changing a proof, run slow/imported.sh to see that this still passes.
 
 ## Speed
 A detector holds each schema twice, as given and without the records that no document can satisfy. The tree is built greedily, so it's short but not always the shortest. For 50 releases of 100 to 250 fields, building a detector took 0.03 s, and `indistinguishable` and `overlaps` took under 0.2 s each. For 200 releases of up to 800 fields, building took 0.3 s, and those two took 2 to 7 s. A 42 MB document took 1 s to read, and 0.3 s to detect among three versions.
 
-`indistinguishable` and `overlaps` compare every pair of versions, and can take exponential time if a schema has many alternative records with no constant to tell them apart. Detection never does that search.
+`indistinguishable` and `overlaps` compare every pair of versions. They can take exponential time if one document can fit many of a schema's alternative records, as when no required key or constant tells them apart. They don't search for an alternative that the next release keeps, or only widens. But where one was split in two, beside 18 such records, each call took 12 s, and every further record doubled that. Building a detector and detecting never do that search.
+
+Building takes time that's quadratic in a schema's depth, and in the number of constants at one place: 1 s for 1,000 levels, and 0.4 s for 8,000 constants. Explaining a record that lacks a different field for each of many alternatives is cubic in their number: 0.3 s a version for 400 of them, and 4 s for 1,000.

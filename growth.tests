@@ -5,7 +5,6 @@ import random
 import ./document { Value }
 import ./samples { random_schema, tall_schema }
 import ./schema { Field, Schema, exact_int, list_of, nullable, optional, record, required }
-import ./search { example }
 import ./vintage { Detector }
 
 // Ten fields are named at one level, and every other level is a map, whose keys may be anything.
@@ -92,7 +91,9 @@ test "any release that only allows more is compared with the last" (seed: u64) {
     else => record([required("body", alternatives)])
   }
 
-  expect example([earlier], [widened(edit rng, earlier)]) is none
+  detector = Detector([("earlier", earlier), ("later", widened(edit rng, earlier))])
+  [overlap] = detector.overlaps() else panic("expected one overlap")
+  expect overlap.only_first is none
 }
 
 fn nested(levels: Int, take innermost: Schema, around: fn(Schema) -> Schema) -> Schema {

@@ -77,6 +77,6 @@ A program that imports the package proves some of these claims again, which take
 ## Speed
 A detector holds each schema twice, as given and without the records that no document can satisfy. The tree is built greedily, so it's short but not always the shortest. For 50 releases of 100 to 250 fields, building a detector took 0.03 s, and `indistinguishable` and `overlaps` took under 0.2 s each. For 200 releases of up to 800 fields, building took 0.3 s, and those two took 2 to 7 s. A 42 MB document took 1 s to read, and 0.3 s to detect among three versions.
 
-`indistinguishable` and `overlaps` compare every pair of versions. They can take exponential time if one document can fit many of a schema's alternative records, as when no required key or constant tells them apart. They don't search for an alternative that the next release keeps, or only widens. But where one was split in two, beside 18 such records, each call took 12 s, and every further record doubled that. Building a detector and detecting never do that search.
+`indistinguishable` and `overlaps` compare every pair of versions. They can take exponential time if one document can fit many of a schema's alternative records, as when no required key or constant tells them apart. They stay quick where a release keeps such records, reorders them, or adds or relaxes their fields. But where one was split in two, beside 18 such records, each call took 12 s, and every further record doubled that. Building a detector and detecting never do that search.
 
 Building takes time that's quadratic in a schema's depth, and in the number of constants at one place: 1 s for 1,000 levels, and 0.4 s for 8,000 constants. Explaining a record that lacks a different field for each of many alternatives is cubic in their number: 0.3 s a version for 400 of them, and 4 s for 1,000.

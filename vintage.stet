@@ -8,6 +8,7 @@ import ./document { Value, parse_json }
 import ./observation { Observation }
 import ./planning { plan }
 import ./pruning { is_pruning_of, prune }
+import ./release { Release, is_certain }
 import ./schema { Schema, has_a_document, have_same_documents, satisfies }
 import ./search { example }
 import ./tree { Tree, Turn, is_within }
@@ -17,7 +18,10 @@ import ./validation {
 }
 
 pub type Detector {
+  // Every version, with its gaps waived.
   pub readonly versions: Map<Text, Schema>,
+  // The versions that have gaps, and what each allows whatever those say.
+  pub readonly certain: Map<Text, Schema>,
   pub readonly tree: Tree,
   // The same versions without their impossible records. Probes and explanations go by these.
   pruned: Map<Text, Schema>,
@@ -31,8 +35,10 @@ pub type Detector {
 pub Detector is Equal
 
 pub data Detection {
-  // Every version that the document satisfies, in the order that the detector was given them.
+  // The versions that the document is known to satisfy, in the order of the releases.
   fits: List<Text>,
+  // The versions where that depends on a gap, in the same order.
+  may_fit: List<Text> = [],
   // Each of the other versions is in one of these.
   eliminations: List<Elimination>,
 }
@@ -71,7 +77,10 @@ Elimination is Shown {
 
 Detection is Shown {
   fn text(self) -> Text {
-    var text: Text = if @fits.is_empty() { "fits no version" } else { "fits {@fits.join(", ")}" }
+    var halves = List<Text>()
+    if not @fits.is_empty() { halves.push("fits {@fits.join(", ")}") }
+    if not @may_fit.is_empty() { halves.push("may fit {@may_fit.join(", ")}") }
+    var text: Text = if halves.is_empty() { "fits no version" } else { halves.join("; ") }
     for elimination in @eliminations { text.add("\n  {elimination}") }
     text
   }
@@ -103,6 +112,8 @@ pub fn Detector.new(releases: [(Str, Schema)], probes_per_version: u16 = 8) -> D
     }
   }
 
+  claim if succeeds { result.certain.is_empty() }
+
   // It only refuses releases for a reason that's true of them.
   claim if fails :duplicate_name(name) {
     any j in 0..releases.size {
@@ -114,8 +125,44 @@ pub fn Detector.new(releases: [(Str, Schema)], probes_per_version: u16 = 8) -> D
     any release in releases { release.0 == name and not has_a_document(release.1) }
   }
 
-  var versions = Map<Text, Schema>(), pruned = Map<Text, Schema>()
-  for index, (name, schema) in releases {
+  Detector.of_releases(
+    releases.map(((name, schema)) => (name, Release.handwritten(schema))),
+    probes_per_version,
+  )
+}
+
+// The same for releases that may have gaps. One is only impossible if it's so with those waived.
+pub fn Detector.of_releases(releases: [(Str, Release)], probes_per_version: u16 = 8) -> Detector
+    fails InvalidVersion {
+  claim if succeeds {
+    result.versions.size == releases.size and every (name, release) in releases {
+      identical(result.versions.get(name), some(release.waived))
+        and identical(result.certain.get(name), release.certain)
+    }
+  }
+
+  claim if succeeds {
+    every index, (name, release) in releases {
+      result.versions.position(name) == index and has_a_document(release.waived)
+    }
+  }
+
+  claim if succeeds {
+    result.certain.is_empty() == every (_, release) in releases { release.gaps.is_empty() }
+  }
+
+  claim if fails :duplicate_name(name) {
+    any j in 0..releases.size {
+      releases[j].0 == name and any i in 0..j { releases[i].0 == name }
+    }
+  }
+
+  claim if fails :impossible(name) {
+    any release in releases { release.0 == name and not has_a_document(release.1.waived) }
+  }
+
+  var versions = Map<Text, Schema>(), certain = Map<Text, Schema>(), pruned = Map<Text, Schema>()
+  for index, (name, release) in releases {
     invariant every known, _ in versions {
       any i in 0..index { releases[i].0 == known }
     }
@@ -124,12 +171,13 @@ pub fn Detector.new(releases: [(Str, Schema)], probes_per_version: u16 = 8) -> D
       and every other: Text { pruned.has(other) == versions.has(other) }
 
     if versions.has(name) { fail :duplicate_name(name) }
-    if example([schema], []) is none { fail :impossible(name) }
-    versions[name] = schema
-    pruned[name] = prune(schema)
+    if example([release.waived], []) is none { fail :impossible(name) }
+    versions[name] = release.waived
+    pruned[name] = prune(release.waived)
+    if release.certain is some(schema) { certain[name] = schema }
   }
 
-  Detector { versions, tree: plan(pruned, probes_per_version), pruned }
+  Detector { versions, certain, tree: plan(pruned, probes_per_version), pruned }
 }
 
 // Fails only if `source` can't be read. A document that fits no version has empty `fits`.
@@ -143,12 +191,17 @@ pub fn Detector.detect_json(self, source: [u8]) -> Detection fails json.Error {
 }
 
 pub fn Detector.detect(self, document: Value) -> Detection {
-  // The answer is exactly the versions that the document satisfies.
+  // The fits are exactly the versions that the document satisfies whatever their gaps say.
   claim every name: Text {
-    result.fits.has(name) == (@versions.get(name) is some(schema) and satisfies(document, schema))
+    result.fits.has(name)
+      == (@versions.get(name) is some(schema) and is_certain(document, schema, @certain.get(name)))
   }
 
-  // A version that the document satisfies is never eliminated, and every other one is.
+  // Only a version with gaps may fit.
+  claim every name in result.may_fit { @certain.has(name) }
+
+  // A version that the document satisfies with its gaps waived is never eliminated, and every other
+  // one is.
   claim every name, schema in @versions {
     is_eliminated(name, result.eliminations) == not satisfies(document, schema)
   }
@@ -157,26 +210,38 @@ pub fn Detector.detect(self, document: Value) -> Detection {
 
   // Each version is named once, and nothing else is.
   claim every name: Text {
-    result.fits.count_of(name) + times_eliminated(name, result.eliminations)
+    result.fits.count_of(name)
+        + result.may_fit.count_of(name)
+        + times_eliminated(name, result.eliminations)
       == Int(@versions.has(name))
   }
 
-  // The fits keep the order of the versions.
+  // Both lists keep the order of the versions.
   claim result.fits
-    == @versions.entry_list().filter(each => satisfies(document, each.value)).map(each => each.key)
+    == @versions.entry_list()
+      .filter(each => is_certain(document, each.value, @certain.get(each.key)))
+      .map(each => each.key)
+  claim result.may_fit
+    == @versions.entry_list()
+      .filter(
+        each => satisfies(document, each.value)
+          and not is_certain(document, each.value, @certain.get(each.key))
+      )
+      .map(each => each.key)
 
-  var eliminations = List<Elimination>(), fits = List<Text>()
+  var eliminations = List<Elimination>(), fits = List<Text>(), may_fit = List<Text>()
   dropped = @probe(document, edit eliminations)
   for name, schema in @versions {
     invariant are_justified(eliminations, @versions, document)
     invariant every other: Text {
-      fits.count_of(other) + times_eliminated(other, eliminations)
+      fits.count_of(other) + may_fit.count_of(other) + times_eliminated(other, eliminations)
         == Int(dropped.has(other) or (@versions.has(other) and not _rest.has(other)))
     }
 
     if dropped.has(name) { continue }
     if schema.accepts(document) {
-      fits.push(name)
+      depends_on_a_gap = @certain.get(name) is some(certain) and not certain.accepts(document)
+      if depends_on_a_gap { may_fit.push(name) } else { fits.push(name) }
       continue
     }
 
@@ -185,7 +250,7 @@ pub fn Detector.detect(self, document: Value) -> Detection {
     @eliminate(name, observations, :validation, edit eliminations)
   }
 
-  Detection { fits, eliminations }
+  Detection { fits, may_fit, eliminations }
 }
 
 // Eliminates the versions that the tree drops, and returns their names. The tree only says where to

@@ -231,3 +231,28 @@ test "what's said of each pair of versions holds for the documents that are dete
   same = overlaps.filter(overlap => overlap.only_first is none and overlap.only_second is none)
   expect same.size == groups.sum(group => group.size * (group.size - 1) / 2)
 }
+
+// Only null is certain to fit releases 2 and 3, as if they had a `minimum`.
+fn with_gaps() -> Detector {
+  limited = Release.between(nullable(:number), :constant(:null), ["/anyOf/1/minimum"])
+  Detector.of_releases([
+    ("3", limited),
+    ("1", Release.handwritten(nullable(:integer))),
+    ("2", limited),
+  ])
+}
+
+test "a version with gaps fits, may fit or is eliminated" {
+  detector = with_gaps()
+  expect "{detector.detect_json("null")}" == "fits 3, 1, 2"
+  expect "{detector.detect_json("7")}" == "fits 1; may fit 3, 2"
+  expect "{detector.detect_json("7.5")}" == "may fit 3, 2\n  not 1: $ is 7.5"
+  expect "{detector.detect_json("true")}" == "fits no version\n  not 3, 1, 2: $ is true"
+}
+
+test "a release is only impossible if it's so with its gaps waived" {
+  expect Detector.of_releases([("1", Release.between(:text, nothing, ["/not"]))]).versions.size == 1
+  expect Detector.of_releases([
+    ("1", Release.between(nothing, nothing, ["/not"])),
+  ]) fails :impossible("1")
+}

@@ -322,28 +322,44 @@ fn Detector.eliminate(
   }
 }
 
+// Nothing exact can be said of a version with gaps, so it's left out unless they're waived.
+pub fn Detector.is_compared(self, name: Text, waive_gaps: Bool) -> Bool {
+  claim result == (@versions.has(name) and (waive_gaps or not @certain.has(name)))
+
+  @versions.has(name) and (waive_gaps or not @certain.has(name))
+}
+
 // Returns each group of versions that have exactly the same documents. No document can ever tell
-// the versions in a group apart.
-pub fn Detector.indistinguishable(self) -> List<List<Text>> {
-  // Two versions share a group exactly when no document tells them apart.
+// the versions in a group apart, except by a gap that was waived.
+pub fn Detector.indistinguishable(self, waive_gaps: Bool = false) -> List<List<Text>> {
+  // Two versions share a group exactly when both are compared, and no document tells them apart.
   claim every a, first in @versions {
     every b, second in @versions {
-      a == b or are_grouped(a, b, result) == have_same_documents(first, second)
+      a == b
+        or are_grouped(a, b, result)
+          == (@is_compared(a, waive_gaps)
+            and @is_compared(b, waive_gaps)
+            and have_same_documents(first, second))
     }
   }
 
   // No version is named twice, or stands alone, and nothing else is named.
-  claim every name: Text { times_grouped(name, result) <= Int(@versions.has(name)) }
+  claim every name: Text {
+    times_grouped(name, result) <= Int(@is_compared(name, waive_gaps))
+  }
+
   claim every group in result { group.size > 1 }
 
   var groups = List<List<Text>>()
   for name, schema in @versions {
     invariant every other: Text {
-      times_grouped(other, groups) == Int(@versions.has(other) and not _rest.has(other))
+      times_grouped(other, groups) == Int(@is_compared(other, waive_gaps) and not _rest.has(other))
     }
 
     invariant every other, _ in @versions {
-      _rest.has(other) or any group in groups { group.has(other) }
+      _rest.has(other)
+        or not @is_compared(other, waive_gaps)
+        or any group in groups { group.has(other) }
     }
 
     invariant every group in groups {
@@ -354,6 +370,7 @@ pub fn Detector.indistinguishable(self) -> List<List<Text>> {
       every j in 0..i { not are_alike(groups[i][0], groups[j][0], @versions) }
     }
 
+    if not @is_compared(name, waive_gaps) { continue }
     match groups.find_where(group => are_equivalent(@versions[group[0]], schema)) {
       some(index) => groups[index].push(name)
       none => groups.push([name])
@@ -383,13 +400,16 @@ fn are_equivalent(a: Schema, b: Schema) -> Bool {
   example([a], [b]) is none and example([b], [a]) is none
 }
 
-// Returns each pair of versions that one document can fit. If there are none, `detect` never
-// returns more than one version.
-pub fn Detector.overlaps(self) -> List<Overlap> {
+// Returns each pair of versions that one document can fit. If there are none with gaps waived,
+// `detect` never leaves more than one version.
+pub fn Detector.overlaps(self, waive_gaps: Bool = false) -> List<Overlap> {
   claim every each in result { has_true_examples(each, @versions) }
+  claim every each in result {
+    @is_compared(each.first, waive_gaps) and @is_compared(each.second, waive_gaps)
+  }
 
   // Each pair that shares a document is listed once, in the order of the versions.
-  claim every i in 0..@versions.size { are_listed(result, @versions, i, @versions.size) }
+  claim every i in 0..@versions.size { are_listed(result, self, waive_gaps, i, @versions.size) }
   claim every each in result { pair_of(each, @versions).0 < pair_of(each, @versions).1 }
 
   claim every later in 1..result.size {
@@ -398,17 +418,20 @@ pub fn Detector.overlaps(self) -> List<Overlap> {
 
   var overlaps = List<Overlap>()
   for i in 0..@versions.size {
-    invariant every done in 0..i { are_listed(overlaps, @versions, done, @versions.size) }
+    invariant every done in 0..i { are_listed(overlaps, self, waive_gaps, done, @versions.size) }
 
     for j in i + 1..@versions.size {
       invariant every each in overlaps { comes_before(pair_of(each, @versions), (i, j)) }
 
+      first = @versions.key_at(i)
+      second = @versions.key_at(j)
+      if not (@is_compared(first, waive_gaps) and @is_compared(second, waive_gaps)) { continue }
       a = @versions.value_at(i)
       b = @versions.value_at(j)
       fits_both = example([a, b], []) else continue
       overlap = Overlap {
-        first: @versions.key_at(i),
-        second: @versions.key_at(j),
+        first,
+        second,
         fits_both,
         only_first: example([a], [b]),
         only_second: example([b], [a]),
@@ -445,17 +468,20 @@ pub spec fn share_a_document(a: Schema, b: Schema) -> Bool {
 }
 
 // The version at `first` is listed with each later one, up to `end`, that shares a document with
-// it.
+// it, if both are compared.
 pub spec fn are_listed(
   overlaps: [Overlap],
-  versions: Map<Text, Schema>,
+  detector: Detector,
+  waive_gaps: Bool,
   first: Int,
   end: Int,
 ) -> Bool {
-  entries = versions.entry_list()
+  entries = detector.versions.entry_list()
   every second in first + 1..end {
     if 0 <= first
         and second < entries.size
+        and detector.is_compared(entries[first].key, waive_gaps)
+        and detector.is_compared(entries[second].key, waive_gaps)
         and share_a_document(entries[first].value, entries[second].value) {
       any overlap in overlaps {
         overlap.first == entries[first].key and overlap.second == entries[second].key

@@ -256,3 +256,14 @@ test "a release is only impossible if it's so with its gaps waived" {
     ("1", Release.between(nothing, nothing, ["/not"])),
   ]) fails :impossible("1")
 }
+
+test "versions with gaps are only compared if their gaps are waived" {
+  detector = with_gaps()
+  expect detector.indistinguishable().is_empty() and detector.overlaps().is_empty()
+  expect detector.indistinguishable(waive_gaps: true) == [["3", "2"]]
+  expect detector.overlaps(waive_gaps: true).map(overlap => "{overlap}") == [
+    "every document of 1 fits 3 too",
+    "3 and 2 have the same documents",
+    "every document of 1 fits 2 too",
+  ]
+}

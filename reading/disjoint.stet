@@ -1,0 +1,151 @@
+// Decides whether any value satisfies two of a list of schemas.
+//
+// The search could say, but its work can't be paid for from a budget, and it's too slow for each
+// pair of a thousand alternatives.
+
+import /document { Scalar, Value }
+import /schema { Record, Schema, satisfies, satisfies_record }
+import ./refusal { Budget, InvalidSchema }
+
+pub spec fn are_apart(a: Schema, b: Schema) -> Bool {
+  every value: Value { not (satisfies(value, a) and satisfies(value, b)) }
+}
+
+// Most alternatives are constants, or have a constant under one key. That's their tag, and two with
+// different tags needn't be compared.
+pub fn are_disjoint(schemas: [Schema], edit budget: Budget) -> Bool fails InvalidSchema {
+  claim if succeeds and result {
+    every j in 0..schemas.size {
+      every i in 0..j { are_apart(schemas[i], schemas[j]) }
+    }
+  }
+
+  key = tag_key(schemas, edit budget)
+  var tagged = Map<Scalar, List<Size>>(), untagged = List<Size>()
+  for index, schema in schemas {
+    var tags = Set<Scalar>()
+    is_tagged = add_tags(schema, key, edit tags, edit budget)
+    if not is_tagged {
+      if meets_any(schema, schemas, List.filled_by(index, i => Size(i)), edit budget) {
+        return false
+      }
+
+      untagged.push(index)
+      continue
+    }
+
+    if meets_any(schema, schemas, untagged, edit budget) { return false }
+    for tag in tags {
+      edit rivals = tagged.get_or_insert(tag, [])
+      if meets_any(schema, schemas, rivals, edit budget) { return false }
+      rivals.push(index)
+    }
+  }
+
+  true
+}
+
+// Returns the required key that holds the most different constants, or none if none holds any.
+fn tag_key(schemas: [Schema], edit budget: Budget) -> Text? fails InvalidSchema {
+  var options = List<read Schema>(), tags_by_key = Map<Text, Set<Scalar>>()
+  for schema in schemas { schema.add_options(edit options) }
+  budget.spend(options.size)
+  for option in options {
+    :record(record) = option else continue
+    for key, field in record.fields {
+      budget.spend_on_text(key.size)
+      var tags = Set<Scalar>()
+      if field.is_required and add_tags(field.schema, none, edit tags, edit budget) {
+        tags_by_key.get_or_insert(key, Set()).add_all(tags)
+      }
+    }
+  }
+
+  tags_by_key.keys().max_by(key => tags_by_key[key].size)
+}
+
+// Adds each scalar that the schema's values can have at `key`, or can be if there's no key. Returns
+// false if the schema doesn't limit them to a list of constants.
+fn add_tags(schema: Schema, key: Text?, edit tags: Set<Scalar>, edit budget: Budget) -> Bool
+    fails InvalidSchema {
+  budget.spend_on_text(key?.size else 0)
+  match (schema, key) {
+    (:one_of(options), _) => {
+      for option in options {
+        if not add_tags(option, key, edit tags, edit budget) { return false }
+      }
+
+      true
+    }
+    (:record(record), some(name)) =>
+      record.requires(name) and add_tags(record.schema_of(name), none, edit tags, edit budget)
+    (:constant(scalar), none) => {
+      budget.spend_on_scalar(scalar)
+      tags.add(scalar)
+      true
+    }
+    else => false
+  }
+}
+
+fn meets_any(schema: Schema, schemas: [Schema], positions: [Size], edit budget: Budget) -> Bool
+    fails InvalidSchema {
+  for position in positions {
+    if meet(schemas[position], schema, edit budget) { return true }
+  }
+
+  false
+}
+
+// Whether some value satisfies both.
+fn meet(a: Schema, b: Schema, edit budget: Budget) -> Bool fails InvalidSchema {
+  claim if succeeds and not result { are_apart(a, b) }
+
+  budget.spend(1)
+  match (a, b) {
+    (:one_of(options), other) | (other, :one_of(options)) => {
+      for option in options {
+        // allow(may-not-terminate): each call is on an alternative or a part of one schema.
+        if meet(option, other, edit budget) { return true }
+      }
+
+      false
+    }
+    (:constant(scalar), other) | (other, :constant(scalar)) => {
+      budget.spend_on_scalar(scalar)
+      other.accepts_scalar(scalar)
+    }
+    (:record(first), :record(second)) => records_meet(first, second, edit budget)
+    (:record(record), :anything) | (:anything, :record(record)) =>
+      records_meet(record, Record { fields: Map(), others: :anything }, edit budget)
+    (:anything, _) | (_, :anything) | (:bool, :bool) | (:text, :text) => true
+    (:integer | :number, :integer | :number) => true
+    (:list(_), :list(_)) => true  // The empty list satisfies both.
+    else => false
+  }
+}
+
+// Only the keys that one of them requires matter, since the rest can be left out.
+fn records_meet(a: Record, b: Record, edit budget: Budget) -> Bool fails InvalidSchema {
+  claim if succeeds and not result {
+    every members: Map<Text, Value> {
+      not (satisfies_record(members, a) and satisfies_record(members, b))
+    }
+  }
+
+  for key, field in a.fields {
+    budget.spend_on_text(key.size)
+    if field.is_required and not meet(field.schema, b.schema_of(key), edit budget) { return false }
+  }
+
+  for key, field in b.fields {
+    budget.spend_on_text(key.size)
+    if field.is_required
+        and not a.requires(key)
+        and not meet(a.schema_of(key), field.schema, edit budget) {
+      return false
+    }
+  }
+
+  true
+}

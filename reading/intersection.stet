@@ -117,7 +117,7 @@ fn intersect_fields(take a: Field, take b: Field, edit budget: Budget) -> Field
 }
 
 // What a record says of a key that it doesn't list.
-fn unlisted(others: Schema, edit budget: Budget) -> Field fails InvalidSchema {
+pub fn unlisted(others: Schema, edit budget: Budget) -> Field fails InvalidSchema {
   pay_to_copy(others, edit budget)
   Field { schema: others, is_required: false }
 }

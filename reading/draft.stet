@@ -17,6 +17,10 @@ pub fn Draft.chosen_by(value: Value) -> Draft? {
   Draft.all.first_where(draft => rest.trim_suffix("#") == "json-schema.org/{draft.path}/schema")
 }
 
+pub fn Draft.is_schema(self, value: Value) -> Bool {
+  value is :record(_) or (value is :scalar(:bool(_)) and @number > 4)
+}
+
 // Whether the schema has a `$ref` that makes the draft ignore its other keywords.
 pub fn Draft.sees_only_ref(self, keywords: Map<Text, Value>) -> Bool {
   @number < 2019 and keywords.has("$ref")

@@ -1,0 +1,153 @@
+import ./schema { record, required }
+import ./vintage { Detector }
+
+const draft_4 = `"$schema": "http://json-schema.org/draft-04/schema#"`
+const draft_7 = `"$schema": "http://json-schema.org/draft-07/schema#"`
+
+fn in_draft(draft: Str, source: Str) -> Text { "\{{draft}, {source[1..]}" }
+
+type Answer = fits | may_fit | eliminated
+
+fn answer(source: Str, document: Str) -> Answer {
+  detection = Detector.of_releases([("v", read_release(source))]).detect_json(document)
+  match (detection.fits.size, detection.may_fit.size, detection.eliminations.size) {
+    (1, 0, 0) => :fits
+    (0, 1, 0) => :may_fit
+    (0, 0, 1) => :eliminated
+    else => panic("the version isn't named once")
+  }
+}
+
+fn gaps_of(source: Str) -> List<Text> { read_release(source).gaps }
+
+fn refusal_of(source: Str) -> Text {
+  _ = read_release(source) catch e { return "{e}" }
+  "read"
+}
+
+test "releases that were read share a detector with a handwritten one" {
+  start = `{"type":"object","properties":{"title":{"type":"string"}},"required":["title"]`
+  closed = read_release(start + `,"additionalProperties":false}`)
+  open = read_release(start + "}")
+  expect closed.gaps.is_empty() and open.gaps.is_empty()
+
+  detector = Detector.of_releases([
+    ("1", closed),
+    ("H", Release.handwritten(record([required("title", :text)]))),
+    ("2", open),
+  ])
+  expect "{detector.detect_json(`{"title":"a"}`)}" == "fits 1, H, 2"
+  expect "{detector.detect_json(`{"title":"a","x":1}`)}" == "fits 2\n  not 1, H: $.x is 1"
+  expect detector.indistinguishable() == [["1", "H"]]
+}
+
+test "properties and required don't imply an object" {
+  source = `{"properties":{"a":{"type":"integer"}},"required":["b"]}`
+  expect gaps_of(source).is_empty()
+  expect answer(source, each("7", `{"a":1.0,"b":null}`)) == :fits
+  expect answer(source, `{"a":1}`) == :eliminated
+}
+
+test "each schema in an allOf applies by itself" {
+  source = `{"allOf":[{"properties":{"a":{"enum":[1,"x",null]}},"additionalProperties":false},`
+    + `{"type":"object","properties":{"a":{"type":["integer","null"]},"b":true}}]}`
+  expect gaps_of(source).is_empty()
+  expect answer(source, each(`{}`, `{"a":1}`, `{"a":null}`)) == :fits
+  expect answer(source, each(`{"a":"x"}`, `{"b":1}`, `[]`)) == :eliminated
+}
+
+test "a oneOf is exact if its neighbours keep the alternatives apart" {
+  end = `"oneOf":[{"properties":{"k":{"const":1}}},{"properties":{"k":{"const":2}}}]}`
+  exact = `{"type":"object","required":["k"],` + end
+  expect gaps_of(exact).is_empty() and answer(exact, `{"k":2}`) == :fits
+
+  loose = `{"type":"object",` + end
+  expect gaps_of(loose) == ["/oneOf"]
+  expect answer(loose, each(`{"k":2}`, `{}`)) == :may_fit
+  expect answer(loose, `{"k":3}`) == :eliminated
+}
+
+test "releases that differ only in a gap are compared only with gaps waived" {
+  start = `{"type":"object","properties":{"id":{"type":"string"`
+  a = read_release(start + `,"pattern":"^a"}}}`)
+  expect a.gaps == ["/properties/id/pattern"]
+
+  detector = Detector.of_releases([
+    ("A", a),
+    ("B", read_release(start + `,"pattern":"^b"}}}`)),
+    ("C", read_release(start + "}}}")),
+  ])
+  expect "{detector.detect_json(`{}`)}" == "fits A, B, C"
+  expect "{detector.detect_json(`{"id":"a"}`)}" == "fits C; may fit A, B"
+  expect "{detector.detect_json(`{"id":5}`)}" == "fits no version\n  not A, B, C: $.id is 5"
+  expect detector.indistinguishable().is_empty() and detector.overlaps().is_empty()
+  expect detector.indistinguishable(waive_gaps: true) == [["A", "B", "C"]]
+  expect detector.overlaps(waive_gaps: true).size == 3
+}
+
+test "what depends on a gap is waived with it" {
+  patterned = read_release(`{"patternProperties":{"^x-":true},"additionalProperties":false}`)
+  expect patterned.gaps == ["/patternProperties"]
+  expect "{Detector.of_releases([("D", patterned)]).detect_json(`{"x-a":1}`)}" == "may fit D"
+
+  tuple = `{"items": false, "prefixItems": [{"minimum": 1}]}`
+  expect gaps_of(tuple) == ["/prefixItems"] and answer(tuple, "[1]") == :may_fit
+  expect answer(in_draft(draft_7, tuple), "[1]") == :eliminated
+  expect gaps_of(`{"then": {"minimum": 1}, "if": true, "else": false}`) == ["/if"]
+}
+
+test "an enum that holds a list is waived whole" {
+  expect answer(`{"enum": [1, [2]]}`, each("1", "[2]", "3")) == :may_fit
+}
+
+test "gaps are listed in the order of the text" {
+  source = `{"oneOf": [{"not": {}}, {}], "properties": {"a/~": {"maximum": 1}}, "minimum": 0}`
+  expect gaps_of(source) == ["/oneOf", "/oneOf/0/not", "/properties/a~1~0/maximum", "/minimum"]
+}
+
+test "annotations, unknown keywords and another draft's keywords are ignored" {
+  expect answer(`{"title": 5, "format": "email", "x-a": {"minimum": 9}}`, `"a"`) == :fits
+  expect answer(in_draft(draft_4, `{"const": 2, "type": "integer"}`), "1.0") == :fits
+}
+
+test "true allows everything, and false is read but is impossible" {
+  expect answer("true", "[]") == :fits
+  expect Detector.of_releases([("v", read_release("false"))]) fails :impossible("v")
+  expect answer(in_draft(draft_4, `{"additionalProperties": false}`), `{"a": 1}`) == :eliminated
+}
+
+test "a malformed keyword is refused where it is" {
+  (source, pointer) = each(
+    (`{"type":"str"}`, "/type"),
+    (`{"type": []}`, "/type"),
+    (`{"type": ["null", "null"]}`, "/type"),
+    (`{"enum": 1}`, "/enum"),
+    (`{"required": true}`, "/required"),
+    (`{"required": ["a", 1]}`, "/required"),
+    (`{"properties": []}`, "/properties"),
+    (`{"type": "null", "properties": {"a": 1}}`, "/properties/a"),
+    (`{"additionalProperties": null}`, "/additionalProperties"),
+    (`{"items": [{}]}`, "/items"),
+    (`{"items": 1, "prefixItems": [{}]}`, "/items"),
+    (`{"allOf": []}`, "/allOf"),
+    (`{"anyOf": {}}`, "/anyOf"),
+    (`{"oneOf": [{}, "a"]}`, "/oneOf/1"),
+  )
+
+  expect refusal_of(source).starts_with("{pointer} must be ")
+}
+
+test "draft 4 refuses some of what later drafts allow" {
+  source = each(`{"items": true}`, `{"required": []}`, `{"enum": []}`, `{"enum": [1, 1.0]}`)
+  expect refusal_of(source) == "read"
+  expect read_release(in_draft(draft_4, source)) fails :malformed(_, _)
+}
+
+test "a refusal says where and why" {
+  expect refusal_of(`{"type":"str"}`) == "/type must be a type's name, or a list of different ones"
+  expect refusal_of("[]") == "the whole text must be a schema"
+  expect refusal_of(`{"$schema": "a"}`) == "/$schema isn't draft 4, 6, 7, 2019-09 or 2020-12"
+  expect refusal_of(`{"items": {"$schema": 4}}`).starts_with("/items/$schema isn't")
+  expect refusal_of(`{"a": [1,, 2]}`)
+    == "the schema's JSON is refused: must be JSON, but has a syntax error at byte 9"
+}

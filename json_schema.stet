@@ -13,8 +13,10 @@ import ./schema { satisfies }
 
 pub type InvalidSchema = refusal.InvalidSchema
 
-// Whatever a Schema can't express is listed in the result's `gaps`.
-pub fn read_release(source: [u8]) -> Release fails InvalidSchema {
+// Whatever a Schema can't express is listed in the result's `gaps`. On any one way down,
+// `recursive_refs` references to a schema that's already being read are followed. The next is a
+// gap.
+pub fn read_release(source: [u8], recursive_refs: Size = 2) -> Release fails InvalidSchema {
   var budget = Budget()
 
   // The text is paid for before it's parsed. Each value in it follows one of these marks.
@@ -22,7 +24,7 @@ pub fn read_release(source: [u8]) -> Release fails InvalidSchema {
   budget.spend(source.count(byte => byte is ',' | '[' | '{'))
   root = parse_json(source) catch error { fail :unreadable(error) }
   outline = Outline.of(root, edit budget)
-  rule = unfold(outline, edit budget)
+  rule = unfold(outline, recursive_refs, edit budget)
   release_of(rule, outline, edit budget)
 }
 

@@ -151,3 +151,68 @@ test "a refusal says where and why" {
   expect refusal_of(`{"a": [1,, 2]}`)
     == "the schema's JSON is refused: must be JSON, but has a syntax error at byte 9"
 }
+
+test "the keywords beside a $ref apply, except before 2019-09" {
+  source = `{"definitions":{"n":{"type":"number"},"unused":{"minimum":1}},`
+    + `"properties":{"a":{"$ref":"#/definitions/n","type":"integer"}}}`
+  expect gaps_of(source).is_empty()
+  expect answer(source, `{"a":1.5}`) == :eliminated
+  expect answer(in_draft(draft_7, source), `{"a":1.5}`) == :fits
+  expect gaps_of(in_draft(draft_7, `{"$ref": "#/x", "x": {}, "minimum": 1, "type": 5}`)).is_empty()
+}
+
+test "two recursive references are followed, or as many as the caller chooses" {
+  source = `{"type":"object","properties":{"kids":{"type":"array","items":{"$ref":"#"}}}}`
+  expect gaps_of(source) == ["/properties/kids/items/$ref"]
+
+  detector = Detector.of_releases([
+    ("2", read_release(source)),
+    ("3", read_release(source, recursive_refs: 3)),
+  ])
+  expect "{detector.detect_json(`{"kids":[{"kids":[{"kids":[]}]}]}`)}" == "fits 2, 3"
+  expect "{detector.detect_json(`{"kids":[{"kids":[5]}]}`)}"
+    == "fits no version\n  not 2, 3: $.kids[0].kids[0] is 5"
+  expect "{detector.detect_json(`{"kids":[{"kids":[{"kids":[{}]}]}]}`)}" == "fits 3; may fit 2"
+  expect answer(`{"$ref": "#"}`, "1") == :may_fit
+}
+
+test "recursive references are counted together, on each way down" {
+  source =
+    `{"properties": {"a": {"$ref": "#/b"}, "z": {"$ref": "#"}}, "b": {"items": {"$ref": "#"}}}`
+  expect answer(source, `{"a": [{"a": []}], "z": {"z": {}}}`) == :fits
+  expect answer(source, each(`{"a": [{"a": [1]}]}`, `{"z": {"z": {"a": [1]}}}`)) == :may_fit
+}
+
+test "a gap in a definition is listed once, where it's written" {
+  source = `{"items": {"$ref": "#/n"}, "maxItems": 1, "n": {"minimum": 1}, "additionalProperties": {"$ref": "#/n"}}`
+  expect gaps_of(source) == ["/maxItems", "/n/minimum"]
+}
+
+test "a reference to another file is a gap" {
+  source = `{"$ref": "other.json#/a", "type": "string"}`
+  expect gaps_of(source) == ["/$ref"]
+  expect answer(source, "1") == :eliminated and answer(in_draft(draft_7, source), "1") == :may_fit
+}
+
+test "a recursive oneOf is only a gap where the recursion is cut off" {
+  source = `{"oneOf": [{"type": "integer"}, {"$ref": "#/list"}], "list": {"type": "array", "items": {"$ref": "#"}}}`
+  detector = Detector.of_releases([("v", read_release(source, recursive_refs: 1))])
+  expect read_release(source, recursive_refs: 1).gaps == ["/oneOf", "/oneOf/1/$ref"]
+  expect detector.detect_json("[]").fits == ["v"] and detector.detect_json("[1]").may_fit == ["v"]
+}
+
+test "a bundled schema has its own draft and its own definitions" {
+  inner = in_draft(
+    draft_7,
+    `{"$id": "inner", "items": {"$ref": "#/x", "type": "null"}, "x": {"type": "string"}}`,
+  )
+  source = `{"$ref": "inner", "x": false, "$defs": {"a": ` + inner + "}}"
+  expect answer(source, `["a"]`) == :fits and answer(source, "[null]") == :eliminated
+}
+
+test "a reference that leads to no schema is refused, unless it's unused" {
+  expect read_release(`{"items":{"$ref":"#/$defs/no"}}`) fails :leads_nowhere("/items/$ref")
+  expect refusal_of(`{"$ref": "#/title", "title": "a"}`) == "/$ref leads to no schema"
+  expect refusal_of(`{"$ref": 5}`) == "/$ref must be a string"
+  expect refusal_of(`{"$defs": {"a": {"$ref": "#/no", "type": 5}}}`) == "read"
+}

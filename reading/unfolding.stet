@@ -1,4 +1,4 @@
-// Reads a JSON Schema's keywords into a rule.
+// Reads a JSON Schema's keywords into a rule, in which each reference is replaced by its target.
 
 import /document { Value }
 import ./draft { Draft }
@@ -7,14 +7,23 @@ import ./outline { Outline, top }
 import ./refusal { Budget, InvalidSchema }
 import ./rule { OneOf, Place, Rule, Shape, Type }
 
-pub fn unfold(outline: Outline, edit budget: Budget) -> Rule fails InvalidSchema {
-  var reader = Reader { outline, budget }
+pub fn unfold(outline: Outline, recursive_refs: Size, edit budget: Budget) -> Rule
+    fails InvalidSchema {
+  var reader = Reader { outline, budget, recursive_refs_left: recursive_refs }
   rule = reader.subschema(top)
   budget = reader.budget
   rule
 }
 
-data Reader { outline: read Outline, budget: Budget, depth: Size = 0, deepest: Size = 0 }
+data Reader {
+  outline: read Outline,
+  budget: Budget,
+  deepest: Size = 0,
+  // These three describe the way down to the schema that's being read.
+  depth: Size = 0,
+  being_read: Set<Place> = Set(),
+  recursive_refs_left: Size,
+}
 
 const any_shape = Shape { types: Type.all }
 
@@ -30,6 +39,7 @@ fn Reader.subschema(edit self, place: Place) -> Rule fails InvalidSchema {
   :record(keywords) = value else return all_or_nothing(value is :scalar(:bool(true)))
 
   @descend()
+  is_outermost = @being_read.add(place)
   @budget.spend(keywords.size)
   var parts = Parts {}
   sees_only_ref = draft.sees_only_ref(keywords)
@@ -45,6 +55,7 @@ fn Reader.subschema(edit self, place: Place) -> Rule fails InvalidSchema {
     }
   }
 
+  if is_outermost { @being_read.swap_remove(place) }
   @depth -= 1
   parts.join(edit @budget)
 }
@@ -105,9 +116,26 @@ fn Reader.read_keyword(
     "allOf" => parts.rest.append(@subschemas(at))
     "anyOf" => parts.rest.push(:any_of(@subschemas(at)))
     "oneOf" => parts.one_of = OneOf { place: at, options: @subschemas(at), neighbours: :anything }
-    "$ref" => parts.rest.push(:gap(at))
+    "$ref" => parts.rest.push(@reference(at))
     else => {}
   }
+}
+
+fn Reader.reference(edit self, at: Place) -> Rule fails InvalidSchema {
+  outline = @outline
+  :scalar(:text(reference)) = outline.value(at) else fail @malformed(at, "a string")
+  target = match outline.follow(reference, at, edit @budget) {
+    :at(place) if outline.draft(place).is_schema(outline.value(place)) => place
+    :at(_) | :nowhere => fail :leads_nowhere(outline.pointer(at))
+    :elsewhere => return :gap(at)
+  }
+
+  if not @being_read.has(target) { return @subschema(target) }
+  if @recursive_refs_left == 0 { return :gap(at) }
+  @recursive_refs_left -= 1
+  rule = @subschema(target)
+  @recursive_refs_left += 1
+  rule
 }
 
 fn Reader.subschemas(edit self, at: Place) -> List<Rule> fails InvalidSchema {

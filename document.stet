@@ -82,7 +82,7 @@ fn is_whole(spelling: Str) -> Bool {
 }
 
 // This is as deep as the JSON library can read.
-const deepest_json = 10_000
+internal const deepest_json = 10_000
 
 // Reads a JSON document. It's refused if an object repeats a key, or a string has half a surrogate
 // pair. Readers disagree about what those mean, and so would the versions that it seemed to fit.

@@ -2,11 +2,12 @@
 
 pub module
 
-import ./document { Value, parse_json }
+import ./document { Value }
 import ./reading/bounds { bounds_of }
 import ./reading/outline { Outline }
 import ./reading/refusal { Budget }
 import ./reading/rule { Pass, Place, Rule, conforms, conforms_waived }
+import ./reading/text { parse_text }
 import ./reading/unfolding { unfold }
 import ./release { Release, is_certain }
 import ./schema { satisfies }
@@ -18,11 +19,7 @@ pub type InvalidSchema = refusal.InvalidSchema
 // gap.
 pub fn read_release(source: [u8], recursive_refs: Size = 2) -> Release fails InvalidSchema {
   var budget = Budget()
-
-  // The text is paid for before it's parsed. Each value in it follows one of these marks.
-  budget.spend_on_text(source.size)
-  budget.spend(source.count(byte => byte is ',' | '[' | '{'))
-  root = parse_json(source) catch error { fail :unreadable(error) }
+  root = parse_text(source, edit budget)
   outline = Outline.of(root, edit budget)
   rule = unfold(outline, recursive_refs, edit budget)
   release_of(rule, outline, edit budget)

@@ -216,3 +216,14 @@ test "a reference that leads to no schema is refused, unless it's unused" {
   expect refusal_of(`{"$ref": 5}`) == "/$ref must be a string"
   expect refusal_of(`{"$defs": {"a": {"$ref": "#/no", "type": 5}}}`) == "read"
 }
+
+test "JSON that would be refused as a document is refused, with its place" {
+  start = "the schema's JSON is refused: "
+  expect refusal_of(`{"a": [{"b": 1, "b": 2}]}`) == start + `"a[0].b": is a repeated key`
+  expect refusal_of(`{"\ud83d\ude00\"": "\ud800"}`)
+    == start + "the string at byte 20 has half a surrogate pair"
+  expect read_release(
+    `{"default":` + "[".repeat(10_000) + "]".repeat(10_000) + "}"
+  ) fails :unreadable(_)
+  expect refusal_of(`{"default":` + "[".repeat(9_999) + "]".repeat(9_999) + "}") == "read"
+}

@@ -90,15 +90,21 @@ fn add_tags(schema: Schema, key: Text?, edit tags: Set<Scalar>, edit budget: Bud
 
 fn meets_any(schema: Schema, schemas: [Schema], positions: [Size], edit budget: Budget) -> Bool
     fails InvalidSchema {
+  var hints = Hints()
   for position in positions {
-    if meet(schemas[position], schema, edit budget) { return true }
+    if meet(schema, schemas[position], 0, edit hints, edit budget) { return true }
   }
 
   false
 }
 
+// The key that last told two records apart, at each depth. It's likely to do so for the next two,
+// so it's tried before their other fields.
+type Hints = Map<Size, Text>
+
 // Whether some value satisfies both.
-fn meet(a: Schema, b: Schema, edit budget: Budget) -> Bool fails InvalidSchema {
+fn meet(a: Schema, b: Schema, depth: Size, edit hints: Hints, edit budget: Budget) -> Bool
+    fails InvalidSchema {
   claim if succeeds and not result { are_apart(a, b) }
 
   budget.spend(1)
@@ -106,7 +112,7 @@ fn meet(a: Schema, b: Schema, edit budget: Budget) -> Bool fails InvalidSchema {
     (:one_of(options), other) | (other, :one_of(options)) => {
       for option in options {
         // allow(may-not-terminate): each call is on an alternative or a part of one schema.
-        if meet(option, other, edit budget) { return true }
+        if meet(option, other, depth, edit hints, edit budget) { return true }
       }
 
       false
@@ -115,9 +121,14 @@ fn meet(a: Schema, b: Schema, edit budget: Budget) -> Bool fails InvalidSchema {
       budget.spend_on_scalar(scalar)
       other.accepts_scalar(scalar)
     }
-    (:record(first), :record(second)) => records_meet(first, second, edit budget)
-    (:record(record), :anything) | (:anything, :record(record)) =>
-      records_meet(record, Record { fields: Map(), others: :anything }, edit budget)
+    (:record(first), :record(second)) => records_meet(first, second, depth, edit hints, edit budget)
+    (:record(record), :anything) | (:anything, :record(record)) => records_meet(
+      record,
+      Record { fields: Map(), others: :anything },
+      depth,
+      edit hints,
+      edit budget,
+    )
     (:anything, _) | (_, :anything) | (:bool, :bool) | (:text, :text) => true
     (:integer | :number, :integer | :number) => true
     (:list(_), :list(_)) => true  // The empty list satisfies both.
@@ -126,26 +137,43 @@ fn meet(a: Schema, b: Schema, edit budget: Budget) -> Bool fails InvalidSchema {
 }
 
 // Only the keys that one of them requires matter, since the rest can be left out.
-fn records_meet(a: Record, b: Record, edit budget: Budget) -> Bool fails InvalidSchema {
-  claim if succeeds and not result {
-    every members: Map<Text, Value> {
-      not (satisfies_record(members, a) and satisfies_record(members, b))
-    }
+fn records_meet(a: Record, b: Record, depth: Size, edit hints: Hints, edit budget: Budget) -> Bool
+    fails InvalidSchema {
+  claim if succeeds and not result { are_records_apart(a, b) }
+
+  hint: Text? = hints.get(depth)
+  if hint is some(key) and not meet_at(key, a, b, depth, edit hints, edit budget) { return false }
+  for key, _ in a.fields {
+    if key != hint and not meet_at(key, a, b, depth, edit hints, edit budget) { return false }
   }
 
-  for key, field in a.fields {
-    budget.spend_on_text(key.size)
-    if field.is_required and not meet(field.schema, b.schema_of(key), edit budget) { return false }
-  }
-
-  for key, field in b.fields {
-    budget.spend_on_text(key.size)
-    if field.is_required
-        and not a.requires(key)
-        and not meet(a.schema_of(key), field.schema, edit budget) {
-      return false
-    }
+  for key, _ in b.fields {
+    if key == hint or a.fields.has(key) { continue }
+    if not meet_at(key, a, b, depth, edit hints, edit budget) { return false }
   }
 
   true
+}
+
+fn meet_at(
+  key: Text,
+  a: Record,
+  b: Record,
+  depth: Size,
+  edit hints: Hints,
+  edit budget: Budget,
+) -> Bool fails InvalidSchema {
+  claim if succeeds and not result { are_records_apart(a, b) }
+
+  budget.spend_on_text(key.size)
+  if not (a.requires(key) or b.requires(key)) { return true }
+  if meet(a.schema_of(key), b.schema_of(key), depth + 1, edit hints, edit budget) { return true }
+  hints[depth] = key
+  false
+}
+
+spec fn are_records_apart(a: Record, b: Record) -> Bool {
+  every members: Map<Text, Value> {
+    not (satisfies_record(members, a) and satisfies_record(members, b))
+  }
 }

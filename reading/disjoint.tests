@@ -47,3 +47,14 @@ test "thousands of constants, or of tagged records, aren't compared in pairs" {
 test "comparing in pairs is paid for" {
   expect disjoint(List.filled_by(5_000, n => record([required("k{n}", :text)]))) fails :too_large
 }
+
+test "wide records that differ in their last field aren't compared in full for each pair" {
+  shared = List.filled_by(100, n => required("k{n}", :text))
+  expect disjoint(List.filled_by(100, n => record(shared + [required("only{n}", :text)])))
+  expect disjoint(
+    List.filled_by(
+      100,
+      n => record(shared + [required("header", record([required("kind", exact_int(n))]))]),
+    )
+  )
+}

@@ -1,0 +1,115 @@
+// Shows that ordinary JSON Schemas of 100,000 fields are read, and that enormous ones are refused
+// soon, whatever makes them so.
+import vintage { Detector }
+import vintage/json_schema { read_release }
+
+const string = `{"type": "string"}`
+
+// Writes `template` once for each number up to `count`, with that number in place of `mark`.
+fn repeated(count: Size, template: Str, mark: Str = "%") -> Text {
+  List.filled_by(count, n => template.replace(mark, "{n}")).join(", ")
+}
+
+fn object(count: Size, field: Str, key: Str = `"k%"`) -> Text {
+  `{"type": "object", "properties": {`
+    + repeated(count, "{key}: {field}")
+    + `}, "required": [`
+    + repeated(count, key)
+    + "]}"
+}
+
+// Refers to the first of `count` definitions. Each but the last is `link`, where NEXT is the next.
+fn chain(count: Size, link: Str, last: Str = string) -> Text {
+  definitions = List.filled_by(count, n => {
+    next = `{"$ref": "#/$defs/d%"}`.replace("%", "{n + 1}")
+    "\"d{n}\": {if n + 1 < count { link.replace("NEXT", next) } else { last }}"
+  })
+
+  `{"$ref": "#/$defs/d0", "$defs": {` + definitions.join(", ") + "}}"
+}
+
+fn combined(keyword: Str, count: Size, template: Str) -> Text {
+  "\{\"{keyword}\": [{repeated(count, template, mark: "@")}]}"
+}
+
+fn in_lists(depth: Size, innermost: Str) -> Text {
+  `{"type": "array", "items": `.repeat(depth) + innermost + "}".repeat(depth)
+}
+
+fn check_read(what: Str, source: Str, gap_count: Size = 0) {
+  release = read_release(source) catch e { panic("{what}: {e}") }
+  detection = Detector.of_releases([("v", release)]).detect_json(`{}`)
+  if release.gaps.size != gap_count or detection.eliminations.size != 1 {
+    panic("wrong answer for {what}")
+  }
+}
+
+fn check_refused(what: Str, source: Str, recursive_refs: Size = 2) {
+  start = Clock.monotonic()
+  _ = read_release(source, recursive_refs) catch :too_large {
+    if Clock.monotonic() - start > 10s { panic("{what} took too long to refuse") }
+    return
+  }
+
+  panic("{what} wasn't refused")
+}
+
+fn ordinary_schemas() {
+  described = `{"type": ["string", "null"], "maxLength": 80, "description": "`
+    + "and so on, ".repeat(10)
+    + `"}`
+  check_read("one object", object(100_000, described), gap_count: 100_000)
+  check_read("shared definitions", chain(6, object(10, "NEXT"), `{"enum": [1, 2, 3, 4, 5]}`))
+
+  halves = [`"a"`, `"b"`].map(key => object(1, "NEXT", key)).join(", ")
+  check_read("an allOf at each level", chain(17, `{"allOf": [` + halves + "]}"))
+  check_read(
+    "a oneOf at each level",
+    chain(17, `{"oneOf": [{"type": "null"}, ` + object(2, "NEXT") + "]}"),
+  )
+  check_read("a long allOf", combined("allOf", 1_000, object(100, string, `"k@_%"`)))
+
+  tag = object(1, `{"const": @}`, `"kind"`)
+  for header in [tag, object(1, tag, `"header"`)] {
+    check_read(
+      "a long oneOf",
+      combined("oneOf", 1_000, `{"allOf": [` + object(100, string) + ", {header}]}"),
+    )
+  }
+
+  check_read("the deepest lists", in_lists(3_100, string))
+}
+
+fn enormous_schemas() {
+  doubling = `{"properties": {"a": NEXT, "b": NEXT}}`
+  check_refused("doubling properties", chain(40, doubling))
+  check_refused("wide objects", chain(5, object(1_000, "NEXT")))
+  for keyword in ["allOf", "anyOf", "oneOf"] {
+    check_refused("a doubling {keyword}", chain(40, combined(keyword, 2, "NEXT")))
+  }
+
+  either = `{"anyOf": [{"required": ["a@"]}, {"required": ["b@"]}]}`
+  check_refused("alternatives that multiply", combined("allOf", 40, either))
+
+  closed = `{"type": "object", "properties": {"k@": true}, "required": ["k@"], "additionalProperties": false}`
+  check_refused("untagged alternatives", combined("oneOf", 50_000, closed))
+
+  long = "\"{"x".repeat(1_000_000)}\""
+  check_refused("a long constant", chain(16, doubling, `{"const": ` + long + "}"))
+  check_refused("a long key", chain(16, doubling, object(1, string, long)))
+  check_refused(
+    "long pointers to gaps",
+    `{"properties": {` + "{long}: {object(100_000, `{"minimum": 1}`)}}}",
+  )
+  check_refused("unknown keywords", chain(16, doubling, "\{{repeated(100_000, `"x%": 0`)}}"))
+  check_refused("a long text", `{"default": [` + "0,".repeat(20_000_000) + "0]}")
+
+  check_refused("a long chain", chain(100_000, "NEXT"))
+  check_refused("deep lists", in_lists(9_000, string))
+  check_refused("endless recursion", `{"$ref": "#"}`, recursive_refs: 1 << 40)
+}
+
+fn main() {
+  ordinary_schemas()
+  enormous_schemas()
+}

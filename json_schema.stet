@@ -6,7 +6,7 @@ import ./document { Value }
 import ./reading/bounds { bounds_of }
 import ./reading/outline { Outline }
 import ./reading/refusal { Budget }
-import ./reading/rule { Pass, Place, Rule, conforms, conforms_waived }
+import ./reading/rule { Pass, Place, Rule, conforms, conforms_waived, waiving_only_allows_more }
 import ./reading/text { parse_text }
 import ./reading/unfolding { unfold }
 import ./release { Release, is_certain }
@@ -53,6 +53,14 @@ fn release_of(rule: Rule, outline: Outline, edit budget: Budget) -> Release fail
     pointer = outline.pointer(place)
     budget.spend_on_text(pointer.size)
     gaps.push(pointer)
+  }
+
+  prove every document: Value {
+    every passes: List<Pass> {
+      conforms_waived(document, rule) or not conforms(document, rule, passes)
+    }
+  } by {
+    waiving_only_allows_more(document, rule, passes)
   }
 
   Release.between(bounds.waived, bounds.certain, gaps)

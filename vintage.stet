@@ -167,6 +167,7 @@ pub fn Detector.of_releases(releases: [(Str, Release)], probes_per_version: u16 
       any i in 0..index { releases[i].0 == known }
     }
 
+    invariant every known, _ in certain { versions.has(known) }
     invariant pruned.size == versions.size
       and every other: Text { pruned.has(other) == versions.has(other) }
 
@@ -324,8 +325,6 @@ fn Detector.eliminate(
 
 // Nothing exact can be said of a version with gaps, so it's left out unless they're waived.
 pub fn Detector.is_compared(self, name: Text, waive_gaps: Bool) -> Bool {
-  claim result == (@versions.has(name) and (waive_gaps or not @certain.has(name)))
-
   @versions.has(name) and (waive_gaps or not @certain.has(name))
 }
 
@@ -377,6 +376,25 @@ pub fn Detector.indistinguishable(self, waive_gaps: Bool = false) -> List<List<T
     }
   }
 
+  prove every group in groups {
+    every a in group {
+      every b in group { are_alike(a, b, @versions) }
+    }
+  }
+
+  prove every group in groups {
+    every a in group { @is_compared(a, waive_gaps) }
+  }
+
+  prove every a, _ in @versions {
+    every b, _ in @versions {
+      are_grouped(a, b, groups)
+        == (@is_compared(a, waive_gaps)
+          and @is_compared(b, waive_gaps)
+          and are_alike(a, b, @versions))
+    }
+  }
+
   groups.filter(group => group.size > 1)
 }
 
@@ -420,18 +438,19 @@ pub fn Detector.overlaps(self, waive_gaps: Bool = false) -> List<Overlap> {
   for i in 0..@versions.size {
     invariant every done in 0..i { are_listed(overlaps, self, waive_gaps, done, @versions.size) }
 
+    if not @is_compared(@versions.key_at(i), waive_gaps) { continue }
     for j in i + 1..@versions.size {
+      invariant are_listed(overlaps, self, waive_gaps, i, j)
+      invariant every done in 0..i { are_listed(overlaps, self, waive_gaps, done, @versions.size) }
       invariant every each in overlaps { comes_before(pair_of(each, @versions), (i, j)) }
 
-      first = @versions.key_at(i)
-      second = @versions.key_at(j)
-      if not (@is_compared(first, waive_gaps) and @is_compared(second, waive_gaps)) { continue }
+      if not @is_compared(@versions.key_at(j), waive_gaps) { continue }
       a = @versions.value_at(i)
       b = @versions.value_at(j)
       fits_both = example([a, b], []) else continue
       overlap = Overlap {
-        first,
-        second,
+        first: @versions.key_at(i),
+        second: @versions.key_at(j),
         fits_both,
         only_first: example([a], [b]),
         only_second: example([b], [a]),

@@ -23,26 +23,75 @@ pub fn are_disjoint(schemas: [Schema], edit budget: Budget) -> Bool fails Invali
   key = tag_key(schemas, edit budget)
   var tagged = Map<Scalar, List<Size>>(), untagged = List<Size>()
   for index, schema in schemas {
+    invariant every j in 0..index {
+      every i in 0..j { are_apart(schemas[i], schemas[j]) }
+    }
+
+    invariant every i in 0..index { untagged.has(i) or is_filed(i, schemas[i], key, tagged) }
+
     var tags = Set<Scalar>()
     is_tagged = add_tags(schema, key, edit tags, edit budget)
-    if not is_tagged {
-      if meets_any(schema, schemas, List.filled_by(index, i => Size(i)), edit budget) {
-        return false
-      }
-
-      untagged.push(index)
-      continue
+    rivals = if is_tagged {
+      filed_under(tags, tagged) + copy untagged
+    } else {
+      List.filled_by(index, i => Size(i))
     }
 
-    if meets_any(schema, schemas, untagged, edit budget) { return false }
-    for tag in tags {
-      edit rivals = tagged.get_or_insert(tag, [])
-      if meets_any(schema, schemas, rivals, edit budget) { return false }
-      rivals.push(index)
-    }
+    prove every i in 0..index { rivals.has(i) or are_apart(schemas[i], schema) }
+    if meets_any(schema, schemas, rivals, edit budget) { return false }
+    if is_tagged { file_under(tags, index, edit tagged) } else { untagged.push(index) }
   }
 
   true
+}
+
+// The positions of the schemas that have each tag.
+type Index = Map<Scalar, List<Size>>
+
+spec fn is_under(tag: Scalar, position: Int, index: Index) -> Bool {
+  index.get(tag) is some(positions) and any each in positions { each == position }
+}
+
+// The schema's position is under the tag of each of its values.
+spec fn is_filed(position: Int, schema: Schema, key: Text?, index: Index) -> Bool {
+  every value: Value {
+    if satisfies(value, schema) {
+      tag_of(value, key) is some(tag) and is_under(tag, position, index)
+    }
+  }
+}
+
+spec fn tag_of(value: Value, key: Text?) -> Scalar? {
+  name = key else return if value is :scalar(scalar) { scalar } else { none }
+  if value is :record(members) and members.get(name) is some(:scalar(scalar)) {
+    scalar
+  } else {
+    none
+  }
+}
+
+fn file_under(tags: Set<Scalar>, position: Size, edit index: Index) {
+  claim every tag in tags { is_under(tag, position, index) }
+  claim every tag: Scalar {
+    every other: Size {
+      is_under(tag, other, index) or not is_under(tag, other, old index)
+    }
+  }
+
+  for tag in tags { index.get_or_insert(tag, []).push(position) }
+}
+
+fn filed_under(tags: Set<Scalar>, index: Index) -> List<Size> {
+  claim every tag in tags {
+    every position: Size { result.has(position) or not is_under(tag, position, index) }
+  }
+
+  var all = List<Size>()
+  for tag in tags {
+    if index.get(tag) is some(positions) { all.extend(positions) }
+  }
+
+  all
 }
 
 // Returns the required key that holds the most different constants, or none if none holds any.
@@ -68,6 +117,13 @@ fn tag_key(schemas: [Schema], edit budget: Budget) -> Text? fails InvalidSchema 
 // false if the schema doesn't limit them to a list of constants.
 fn add_tags(schema: Schema, key: Text?, edit tags: Set<Scalar>, edit budget: Budget) -> Bool
     fails InvalidSchema {
+  claim every tag in old tags { tags.has(tag) }
+  claim if succeeds and result {
+    every value: Value {
+      if satisfies(value, schema) { tag_of(value, key) is some(tag) and tags.has(tag) }
+    }
+  }
+
   budget.spend_on_text(key?.size else 0)
   match (schema, key) {
     (:one_of(options), _) => {
@@ -90,6 +146,12 @@ fn add_tags(schema: Schema, key: Text?, edit tags: Set<Scalar>, edit budget: Bud
 
 fn meets_any(schema: Schema, schemas: [Schema], positions: [Size], edit budget: Budget) -> Bool
     fails InvalidSchema {
+  claim if succeeds and not result {
+    every position in positions {
+      position < schemas.size and are_apart(schemas[position], schema)
+    }
+  }
+
   var hints = Hints()
   for position in positions {
     if meet(schema, schemas[position], 0, edit hints, edit budget) { return true }

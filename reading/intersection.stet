@@ -59,6 +59,12 @@ pub fn intersect_each(
       and every i, each in result { is_intersection(each, options[i], other) }
   }
 
+  claim if succeeds {
+    every value: Value {
+      satisfies_any(value, result) == (satisfies_any(value, options) and satisfies(value, other))
+    }
+  }
+
   var narrowed = List<Schema>()
   last = options.pop() else return narrowed
   for option in take options {
@@ -90,17 +96,29 @@ fn intersect_records(take a: Record, take b: Record, edit budget: Budget) -> Sch
     }
   }
 
+  keys = Set.of(a.fields.keys() + b.fields.keys())
   var fields = Map<Text, Field>()
-  for key, own in take a.fields {
-    budget.spend_on_text(key.size)
-    other = b.fields.swap_remove(key) else unlisted(b.others, edit budget)
-    fields[key] = intersect_fields(own, other, edit budget)
-  }
+  for key in keys {
+    invariant every other: Text {
+      fields.has(other) == (keys.has(other) and not _rest.has(other))
+    }
 
-  for key, own in take b.fields {
+    invariant every other: Text {
+      if _rest.has(other) {
+        identical(a.fields.get(other), (old a).fields.get(other))
+          and identical(b.fields.get(other), (old b).fields.get(other))
+      }
+    }
+
+    invariant every other, field in fields { is_shared_field(field, other, old a, old b) }
+
     budget.spend_on_text(key.size)
-    other = unlisted(a.others, edit budget)
-    fields[key] = intersect_fields(other, own, edit budget)
+    first = a.fields.swap_remove(key) else unlisted(a.others, edit budget)
+    second = b.fields.swap_remove(key) else unlisted(b.others, edit budget)
+    fields[key] = Field {
+      is_required: first.is_required or second.is_required,
+      schema: intersect(first.schema, second.schema, edit budget),
+    }
   }
 
   // Dropping this now keeps alternatives with different tags from multiplying.
@@ -108,12 +126,9 @@ fn intersect_records(take a: Record, take b: Record, edit budget: Budget) -> Sch
   :record(Box.of(Record { fields, others: intersect(a.others, b.others, edit budget) }))
 }
 
-fn intersect_fields(take a: Field, take b: Field, edit budget: Budget) -> Field
-    fails InvalidSchema {
-  Field {
-    is_required: a.is_required or b.is_required,
-    schema: intersect(a.schema, b.schema, edit budget),
-  }
+spec fn is_shared_field(field: Field, key: Text, a: Record, b: Record) -> Bool {
+  field.is_required == (a.requires(key) or b.requires(key))
+    and is_intersection(field.schema, a.schema_of(key), b.schema_of(key))
 }
 
 // What a record says of a key that it doesn't list.
@@ -130,13 +145,36 @@ data Options {
   records: List<Schema> = [],
 }
 
+spec fn Options.allow(self, value: Value) -> Bool {
+  match value {
+    :scalar(scalar) => @constants.has(scalar) or satisfies_any(value, @scalar_types)
+    :list(_) => satisfies_any(value, @lists)
+    :record(_) => satisfies_any(value, @records)
+  }
+}
+
+spec fn Options.are_sorted(self) -> Bool {
+  (every each in @scalar_types { each is :bool | :integer | :number | :text })
+    and (every each in @lists { each is :list(_) })
+    and every each in @records { each is :record(_) }
+}
+
 fn Options.of(take schema: Schema) -> Options {
+  claim result.are_sorted()
+  claim every value: Value { result.allow(value) == satisfies(value, schema) }
+
   var options = Options {}
   options.add(schema)
   options
 }
 
 fn Options.add(edit self, take schema: Schema) {
+  proved require @are_sorted()
+  claim @are_sorted()
+  claim every value: Value {
+    @allow(value) == ((old self).allow(value) or satisfies(value, schema))
+  }
+
   match take schema {
     :anything => {
       @constants.add(:null)
@@ -154,21 +192,56 @@ fn Options.add(edit self, take schema: Schema) {
 }
 
 fn Options.accepts_scalar(self, scalar: Scalar) -> Bool {
+  claim result == @allow(:scalar(scalar))
+
   @constants.has(scalar) or @scalar_types.any(option => option.accepts_scalar(scalar))
 }
 
 fn intersect_options(take a: Options, take b: Options, edit budget: Budget) -> Schema
     fails InvalidSchema {
-  var options = List<Schema>()
-  for scalar in a.constants.union(b.constants) {
-    budget.spend_on_scalar(scalar)
-    if a.accepts_scalar(scalar) and b.accepts_scalar(scalar) { options.push(:constant(scalar)) }
+  proved require a.are_sorted() and b.are_sorted()
+  claim if succeeds {
+    every value: Value {
+      satisfies(value, result) == (a.allow(value) and b.allow(value))
+    }
   }
 
+  var options = shared_constants(a, b, edit budget)
   options.append(pair_up(a.scalar_types, b.scalar_types, edit budget))
   options.append(pair_up(a.lists, b.lists, edit budget))
   options.append(pair_up(a.records, b.records, edit budget))
   union(options)
+}
+
+fn shared_constants(a: Options, b: Options, edit budget: Budget) -> List<Schema>
+    fails InvalidSchema {
+  claim if succeeds {
+    every value: Value {
+      satisfies_any(value, result)
+        == (value is :scalar(scalar)
+          and (a.constants.has(scalar) or b.constants.has(scalar))
+          and a.allow(value)
+          and b.allow(value))
+    }
+  }
+
+  named = a.constants.union(b.constants)
+  var shared = List<Schema>()
+  for scalar in named {
+    invariant every value: Value {
+      satisfies_any(value, shared)
+        == (value is :scalar(done)
+          and named.has(done)
+          and not _rest.has(done)
+          and a.allow(value)
+          and b.allow(value))
+    }
+
+    budget.spend_on_scalar(scalar)
+    if a.accepts_scalar(scalar) and b.accepts_scalar(scalar) { shared.push(:constant(scalar)) }
+  }
+
+  shared
 }
 
 fn pair_up(
@@ -185,7 +258,12 @@ fn pair_up(
 
   var pairs = List<Schema>()
   last = seconds.pop() else return pairs
-  for second in take seconds {
+  for index, second in take seconds {
+    invariant every value: Value {
+      satisfies_any(value, pairs)
+        == (satisfies_any(value, firsts) and satisfies_any(value, (old seconds)[..index]))
+    }
+
     for first in firsts { pay_to_copy(first, edit budget) }
     pairs.append(intersect_each(firsts, second, edit budget))
   }

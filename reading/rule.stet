@@ -85,6 +85,53 @@ pub spec fn conforms_waived(value: Value, rule: Rule) -> Bool {
   }
 }
 
+pub proof fn waiving_only_allows_more(value: Value, rule: Rule, passes: [Pass]) {
+  claim conforms_waived(value, rule) or not conforms(value, rule, passes)
+
+  match (rule, value) {
+    (:shape(shape), :list(items)) => {
+      prove every item in items {
+        conforms_waived(item, shape.items) or not conforms(item, shape.items, passes)
+      } by {
+        waiving_only_allows_more(item, shape.items, passes)
+      }
+    }
+    (:shape(shape), :record(members)) => {
+      prove every _, member in members {
+        conforms_waived(member, shape.others) or not conforms(member, shape.others, passes)
+      } by {
+        waiving_only_allows_more(member, shape.others, passes)
+      }
+
+      prove every key, member in members {
+        if shape.properties.get(key) is some(listed) {
+          conforms_waived(member, listed) or not conforms(member, listed, passes)
+        }
+      } by {
+        if shape.properties.get(key) is some(listed) {
+          waiving_only_allows_more(member, listed, passes)
+        }
+      }
+    }
+    (:all_of(rules) | :any_of(rules), _) => {
+      prove every each in rules {
+        conforms_waived(value, each) or not conforms(value, each, passes)
+      } by {
+        waiving_only_allows_more(value, each, passes)
+      }
+    }
+    (:one_of(choice), _) => {
+      waiving_only_allows_more(value, choice.neighbours, passes)
+      prove every each in choice.options {
+        conforms_waived(value, each) or not conforms(value, each, passes)
+      } by {
+        waiving_only_allows_more(value, each, passes)
+      }
+    }
+    else => {}
+  }
+}
+
 // The value has one of the types, and the required keys if it's a record.
 pub spec fn has_type_and_keys(value: Value, shape: Shape) -> Bool {
   (any kind in shape.types { has_type(value, kind) })

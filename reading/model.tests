@@ -15,7 +15,7 @@ data Validator {
   is_draft_7: Bool,
   mode: Mode,
   way_down: List<Text> = ["#"],
-  refs_left: Int = 2,
+  refs_left: Int,
 }
 
 fn Value.at(self, key: Str) -> read Value? {
@@ -154,18 +154,21 @@ fn random_keywords(edit rng: Rng, depth: Int, refs: [Text]) -> Text {
   keywords.map((keyword, argument) => "\"{keyword}\": {argument}").join(", ")
 }
 
-test "detection agrees with a plain validator" (seed: u64, is_draft_7: Bool) {
-  var rng = random.new(seed)
+fn random_text(edit rng: Rng, is_draft_7: Bool) -> Text {
   draft = if is_draft_7 { `"$schema": "http://json-schema.org/draft-07/schema#", ` } else { "" }
-  source = "\{{draft}\"shared\": {random_source(edit rng, 1, [])}, {random_keywords(edit rng, 2, ["#/shared"])}}"
+  shared = random_source(edit rng, 1, [])
+  "\{{draft}\"shared\": {shared}, {random_keywords(edit rng, 2, ["#/shared"])}}"
+}
+
+fn check_against_validator(edit rng: Rng, source: Str, is_draft_7: Bool, recursive_refs: Size) {
   root = parse_json(source)
-  release = read_release(source)
+  release = read_release(source, recursive_refs)
   detector = Detector.of_releases([("v", release)]) catch :impossible(_) { Detector([]) }
   for _ in 0..30 {
     document = value_near(edit rng, release.waived)
     detection = detector.detect(document)
     [is_valid, is_left, is_sure] = Mode.all.map(
-      mode => Validator { root, is_draft_7, mode }.allows(root, document)
+      mode => Validator { root, is_draft_7, mode, refs_left: recursive_refs }.allows(root, document)
     ) else panic("expected three modes")
     fits = detection.fits == ["v"]
     may_fit = detection.may_fit == ["v"]
@@ -180,4 +183,23 @@ test "detection agrees with a plain validator" (seed: u64, is_draft_7: Bool) {
       fits == is_sure
     }
   }
+}
+
+test "detection agrees with a plain validator" (seed: u64, is_draft_7: Bool) {
+  var rng = random.new(seed)
+  source = random_text(edit rng, is_draft_7)
+  check_against_validator(edit rng, source, is_draft_7, recursive_refs: 0)
+  for recursive_refs in 1..=2 {
+    check_against_validator(edit rng, source, is_draft_7, recursive_refs) catch :too_large {
+      // Only several recursions can make so small a text that large, as in the next test.
+      expect source.count(`"#"`) > 1
+    }
+  }
+}
+
+test "three recursions under nested, overlapping oneOfs multiply beyond the limit" {
+  var rng = random.new(9782971458630227921)
+  source = random_text(edit rng, is_draft_7: false)
+  check_against_validator(edit rng, source, is_draft_7: false, recursive_refs: 1)
+  expect read_release(source) fails :too_large
 }

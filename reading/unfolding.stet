@@ -90,29 +90,22 @@ fn Reader.read_keyword(
       types_in(value) else fail @malformed(at, "a type's name, or a list of different ones")
     "required" => parts.shape.required = required_in(value, draft)
       else fail @malformed(at, "a list of different strings, with at least one in draft 4")
-    "enum" => parts.rest.push(
-      :constants(
-        enum_in(value, draft)
-          else fail @malformed(at, "a list, of one or more different values in draft 4")
-      )
-    )
+    "enum" => {
+      scalars = enum_in(value, draft)
+        else fail @malformed(at, "a list, of one or more different values in draft 4")
+      parts.rest.push(:constants(scalars))
+    }
     "const" => if value is :scalar(scalar) { parts.rest.push(:constants([scalar])) }
     "properties" => parts.shape.properties = @properties(at)
-    "additionalProperties" => parts.shape.others = if draft.has_gap(
-      neighbours,
-      "patternProperties",
-    ) {
-      @waived(at)
-    } else if value is :scalar(:bool(flag)) {
-      all_or_nothing(flag)  // Even draft 4 allows this here.
+    "additionalProperties" if draft.has_gap(neighbours, "patternProperties") => @skip(at)
+    // Even draft 4 allows true or false here.
+    "additionalProperties" => parts.shape.others = if value is :scalar(:bool(flag)) {
+      all_or_nothing(flag)
     } else {
       @subschema(at)
     }
-    "items" => parts.shape.items = if draft.has_gap(neighbours, "prefixItems") {
-      @waived(at)
-    } else {
-      @subschema(at)
-    }
+    "items" if draft.has_gap(neighbours, "prefixItems") => @skip(at)
+    "items" => parts.shape.items = @subschema(at)
     "allOf" => parts.rest.append(@subschemas(at))
     "anyOf" => parts.rest.push(:any_of(@subschemas(at)))
     "oneOf" => parts.one_of = OneOf { place: at, options: @subschemas(at), neighbours: :anything }
@@ -161,9 +154,8 @@ fn Reader.properties(edit self, at: Place) -> Map<Text, Rule> fails InvalidSchem
 }
 
 // A subschema that depends on a gap beside it is dropped with that gap.
-fn Reader.waived(self, at: Place) -> Rule fails InvalidSchema {
+fn Reader.skip(self, at: Place) fails InvalidSchema {
   if @outline.value(at) is not :record(_) | :scalar(:bool(_)) { fail @malformed(at, "a schema") }
-  :anything
 }
 
 // A schema's size includes the square of its depth, which keeps all recursion over it shallow.

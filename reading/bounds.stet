@@ -1,8 +1,8 @@
 // Turns a rule into two schemas: one that allows all that it may allow, and one that allows only
 // what it's certain to.
 
-import /document { Value }
-import /schema {
+import ../document { Value }
+import ../schema {
   Field, Record, Schema, have_same_documents, list_of, nothing, null, satisfies, records_go_by_keys,
 }
 import ./disjoint { are_disjoint }

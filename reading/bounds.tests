@@ -1,4 +1,4 @@
-import /schema { record, required }
+import ../schema { record, required }
 import ./rule { Type }
 
 // Returns the waived schema, the certain one and the gaps.

@@ -3,8 +3,8 @@
 // The search could say, but its work can't be paid for from a budget, and it's too slow for each
 // pair of a thousand alternatives.
 
-import /document { Scalar, Value }
-import /schema { Record, Schema, satisfies, satisfies_record }
+import ../document { Scalar, Value }
+import ../schema { Record, Schema, satisfies, satisfies_record }
 import ./refusal { Budget, InvalidSchema }
 
 pub spec fn are_apart(a: Schema, b: Schema) -> Bool {

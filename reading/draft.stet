@@ -1,6 +1,6 @@
 // The drafts of JSON Schema, which keywords each has, and which of those are gaps.
 
-import /document { Value }
+import ../document { Value }
 
 pub table Draft | number: Int | path: Str {
   draft_4       | 4           | "draft-04"

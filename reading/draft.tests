@@ -1,4 +1,4 @@
-import /document { parse_json }
+import ../document { parse_json }
 
 fn chosen_by(address: Str) -> Draft? { Draft.chosen_by(:scalar(:text(address))) }
 

@@ -3,8 +3,8 @@
 // The result is made from the two schemas' own parts. Those are only copied where alternatives
 // multiply, or else an `allOf` at each level of a schema would copy all that's below it again.
 
-import /document { Scalar, Value }
-import /schema {
+import ../document { Scalar, Value }
+import ../schema {
   Field, Record, Schema, is_right_at, list_of, nothing, satisfies, satisfies_any, satisfies_record,
 }
 import ./refusal { Budget, InvalidSchema }

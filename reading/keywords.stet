@@ -1,6 +1,6 @@
 // Reads the keywords that hold no subschemas. Each function returns none for a malformed one.
 
-import /document { Scalar, Value }
+import ../document { Scalar, Value }
 import ./draft { Draft }
 import ./rule { Type }
 

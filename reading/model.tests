@@ -2,10 +2,10 @@
 // schema's text as it goes.
 
 import random { Rng }
-import /document { Value, parse_json }
-import /json_schema { read_release }
-import /samples { value_near }
-import /vintage { Detector }
+import ../document { Value, parse_json }
+import ../json_schema { read_release }
+import ../samples { value_near }
+import ../vintage { Detector }
 
 // What the validator does at a gap.
 type Mode = check | waive | allow_nothing

@@ -1,7 +1,7 @@
 // Numbers the values in a JSON Schema's text, and finds what a reference among them leads to.
 
 import url
-import /document { Value }
+import ../document { Value }
 import ./draft { Draft, Role }
 import ./refusal { Budget, InvalidSchema }
 import ./rule { Place }

@@ -1,4 +1,4 @@
-import /document { parse_json }
+import ../document { parse_json }
 
 // Says where a reference leads, if it's written at the place that `start` leads to.
 fn followed(source: Str, reference: Str, start: Str = "#") -> Text {

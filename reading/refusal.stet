@@ -1,7 +1,7 @@
 // Why a JSON Schema can't be read, and the limit on its size.
 
 import json
-import /document { Scalar }
+import ../document { Scalar }
 
 // The most parts that reading one schema may write out or compare. README.md says what counts.
 pub const size_limit = 10_000_000

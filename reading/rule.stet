@@ -1,6 +1,6 @@
 // A JSON Schema with its references unfolded, and what it means, whatever draft it came from.
 
-import /document { Scalar, Value }
+import ../document { Scalar, Value }
 
 // A value's position in the schema's text. Later ones have greater numbers.
 pub type Place = Size

@@ -1,7 +1,7 @@
 // Parses a schema's text, as a document's would be.
 
 import json
-import /document { Value, deepest_json, parse_json }
+import ../document { Value, deepest_json, parse_json }
 import ./refusal { Budget, InvalidSchema }
 
 pub fn parse_text(source: [u8], edit budget: Budget) -> Value fails InvalidSchema {

@@ -1,6 +1,6 @@
 // Reads a JSON Schema's keywords into a rule, in which each reference is replaced by its target.
 
-import /document { Value }
+import ../document { Value }
 import ./draft { Draft }
 import ./keywords { enum_in, required_in, types_in }
 import ./outline { Outline, top }

@@ -1,7 +1,7 @@
 # vintage
 Tells which of several schemas an unlabeled document follows, and names the versions that can't be told apart.
 
-Give it the schema of each release of a format. It finds the evidence that separates them, such as a key's presence, a value's type or a constant, and arranges those probes into a short decision tree. A document is walked down the tree, and the candidates that remain are validated in full. You get every version that fits, and the observations that eliminated the others.
+Give it the schema of each release of a format, handwritten or as JSON Schema. It finds the evidence that separates them, such as a key's presence, a value's type or a constant, and arranges those probes into a short decision tree. A document is walked down the tree, and the candidates that remain are validated in full. You get every version that fits, and the observations that eliminated the others.
 
 ## Using it
 Add this folder to your program with `stet add DIR formats/vintage`, and then:
@@ -34,7 +34,8 @@ demo/main.stet is a longer example, which also prints the tree.
 | Call | What it gives |
 |-|-|
 | `Detector(releases)` | A detector, to build once and reuse. It fails if two releases share a name, or if no document can satisfy one. |
-| `detect_json(source)` | The `fits`, which may be none or several, and the `eliminations`. Each of those has `versions`, the `observations` that rule them out, and the `stage` that made them. It fails only on JSON that it can't read, which includes a repeated key and half a surrogate pair such as `"\ud800"`. |
+| `Detector.of_releases(releases)` | The same for releases that were read from JSON Schema, along with any `Release.handwritten(schema)`. |
+| `detect_json(source)` | The `fits`, which may be none or several, the versions that `may_fit`, and the `eliminations`. Each of those has `versions`, the `observations` that rule them out, and the `stage` that made them. It fails only on JSON that it can't read, which includes a repeated key and half a surrogate pair such as `"\ud800"`. |
 | `detect(value)` | The same for a `document.Value`. Make one from parsed JSON with `document.from_json`, or build it from another format. |
 | `indistinguishable()` | The groups of versions that have exactly the same documents. |
 | `overlaps()` | Each pair of versions that one document can fit, with an example of that, and of a document that fits only one of them where there is any. |
@@ -51,15 +52,68 @@ demo/main.stet is a longer example, which also prints the tree.
 | `:one_of([a, b])`, `nullable(schema)` | A value that satisfies at least one alternative |
 | `:anything`, `nothing` | Every value, and none |
 
-A schema has no ranges or patterns, and can't refer to itself. Use `:anything` below the depth that you care about.
+A handwritten schema has no ranges or patterns, and can't refer to itself. Use `:anything` below the depth that you care about.
+
+## Reading JSON Schema
+```stet
+import formats/vintage { Detector }
+import formats/vintage/json_schema { read_release }
+import formats/vintage/release { Release }
+import formats/vintage/schema { optional, record }
+
+fn main() {
+  first = Release.handwritten(record([optional("id", :text)]))
+  second = read_release(`{"properties": {"id": {"type": "string", "pattern": "^a"}}}`)
+  for gap in second.gaps { Console.print("gap at {gap}") }
+
+  detector = Detector.of_releases([("1", first), ("2", second)])
+  for document in [`{"id": "b"}`, `{"x": 1}`] { Console.print("{detector.detect_json(document)}") }
+  for overlap in detector.overlaps(waive_gaps: true) { Console.print("{overlap}") }
+}
+```
+```
+gap at /properties/id/pattern
+fits 1; may fit 2
+fits 2
+  not 1: $.x is 1
+every document of 1 fits 2 too
+```
+`$schema` chooses draft 4, 6, 7, 2019-09 or 2020-12, which is the default. Each keyword means what that draft says, except that 1.0 is always an integer. Annotations, `format` and unknown keywords are ignored. These are understood exactly:
+- `true`, `false`, `type`, and `enum` and `const` of scalars
+- `properties`, `required`, `additionalProperties`, and `items` with one schema
+- `allOf` and `anyOf`
+- `oneOf`, if with gaps waived no document that its neighbouring keywords allow fits two alternatives
+- `$ref` to a JSON Pointer in the same text. On any one way down, two references to a schema that's already being read are followed, unless you pass `recursive_refs`. The next is a gap there.
+
+Anything else that limits documents is a *gap*. A release's `gaps` has each one's JSON Pointer, in the order of the text. To *waive* a gap is to drop it, with whatever depends on it, and a waived `oneOf` acts as `anyOf`.
+
+| A version | When the document |
+|-|-|
+| is eliminated | fails it with its gaps waived |
+| fits | satisfies it even if every subschema with a gap among its own keywords allows nothing |
+| may fit | does neither |
+
+`indistinguishable` and `overlaps` leave out the versions with gaps, unless you pass `waive_gaps: true`.
+
+`read_release` fails with an `InvalidSchema`, which says where and why: `:unreadable` JSON, an `:unknown_draft`, a `:malformed` keyword, a pointer that `:leads_nowhere`, or a schema that's `:too_large`.
+
+**The limit on size is 10,000,000 parts.** An ordinary field takes about 10 to 50 of them. The parts are:
+- each comma and opening bracket in the text, and each 16 bytes of it
+- each subschema, keyword, type, key and constant, every time that it's reached, copied or compared, and each gap's pointer. A long one counts once more for each 16 bytes. The keywords beside an `anyOf` or a `oneOf` are copied for each alternative. A `oneOf`'s alternatives are compared in pairs, unless they're constants or a constant under one required key tells them apart.
+- the square of the depth, in subschemas and through references. So no schema is much over 3,000 levels deep.
 
 ## What's proved
-These hold for every schema and every document, whenever the call returns.
-- `fits` has exactly the versions that the document satisfies, in the order that you gave them. None of those is ever eliminated, and every other version is. Each version is named once, in `fits` or in one elimination.
+These hold for every schema and every document, whenever the call returns. The first three are about reading. They start from the *unfolded* schema, whose keywords have been picked out for its draft and whose references have been followed, and they hold whatever its gaps allow.
+- A version is eliminated exactly when the document fails its unfolded schema with gaps waived. So it's never eliminated if the document satisfies the whole of that schema.
+- When a version fits, the document satisfies its whole unfolded schema, with exactly one alternative of each `oneOf`.
+- A version with no `gaps` never merely may fit.
+
+In the rest, a version with gaps is taken with them waived.
+- `fits` and `may_fit` together have exactly the versions that the document satisfies, each in the order that you gave them. None of those is ever eliminated, and every other version is. Each version is named once: in `fits`, in `may_fit` or in one elimination.
 - An elimination's observations are true of the document, and no document of which they're all true satisfies the versions that it names.
 - A field is only cited as missing if its absence makes the difference. The version marks it required, in at least one alternative, and has a document that has the field and matches all of the other observations.
-- `indistinguishable` puts two versions in one group exactly when no document tells them apart, and names no version twice.
-- `overlaps` lists exactly the pairs that one document can fit, once each and in order. Its examples are right, and `only_first` or `only_second` is none only if there's no such document.
+- `indistinguishable` puts two versions in one group exactly when neither is left out and no document tells them apart, and names no version twice.
+- `overlaps` lists exactly the pairs that one document can fit and of which neither is left out, once each and in order. Its examples are right, and `only_first` or `only_second` is none only if there's no such document.
 - `Detector` refuses releases exactly when two share a name or no document satisfies one, and names one that's at fault.
 - `record` keeps the fields that it's given, and fails exactly when two share a name. `required` and `optional` mark a field as they say. `list_of`, `nullable`, `exact_text` and `one_of_texts` allow just the values that they say.
 - `detect_json` gives the answer of `detect` for the document that was read, and fails exactly when reading does. It refuses any source in which the JSON library finds half a surrogate pair.
@@ -67,16 +121,20 @@ These hold for every schema and every document, whenever the call returns.
 
 ## Where the proofs stop
 - They start from a `Value`. Reading JSON into one, and deciding which numbers are equal or are integers, are only tested, against the JSON library and against many spellings of each number.
+- Getting from a JSON Schema's text to the unfolded schema is only tested. That covers the drafts, which keywords are gaps and what depends on them, references, the gaps' pointers and order, and the refusals. reading/model.tests compares detection with a plain validator on random schemas.
+- The claims would allow a reader that refused every text, called a `oneOf` a gap needlessly, or said "may fit" of a version with gaps where it should say "fits". Only tests rule those out. test/schema_size.stet tries the limit on size from both sides.
 - They don't show that a call returns. That, and how soon, are only tested: on random schemas, and by growth.tests and test/real_size.stet on large, deep and awkward inputs. A record of about four billion fields is refused by a panic, since the proofs need room to build a document for it.
 - They don't say that the tree is any good. Its choice of probes, the limit on their number, and that each drops the versions it should are only tested. A bad tree can't change `fits`.
 - It's only tested that an explanation needs each thing that it cites as present, and that it blames what's present before what's missing.
 - The order of the groups and of their versions, `exact_int`, and all printing are only tested.
 
-A program that imports the package proves some of these claims again, which takes about a minute the first time. After changing a proof, run slow/imported.sh to see that this still passes.
+A program that imports the package proves some of these claims again, which takes about a minute the first time. After changing a proof, run slow/imported.sh to see that this still passes. test/imported.sh runs both examples above, and checks what they print.
 
 ## Speed
-A detector holds each schema twice, as given and without the records that no document can satisfy. The tree is built greedily, so it's short but not always the shortest. For 50 releases of 100 to 250 fields, building a detector took 0.03 s, and `indistinguishable` and `overlaps` took under 0.2 s each. For 200 releases of up to 800 fields, building took 0.3 s, and those two took 2 to 7 s. A 42 MB document took 1 s to read, and 0.3 s to detect among three versions.
+A detector holds each schema twice, as given and without the records that no document can satisfy, and a third time if it has gaps. The tree is built greedily, so it's short but not always the shortest. For 50 releases of 100 to 250 fields, building a detector took 0.03 s, and `indistinguishable` and `overlaps` took under 0.2 s each. For 200 releases of up to 800 fields, building took 0.3 s, and those two took 2 to 7 s. A 42 MB document took 1 s to read, and 0.3 s to detect among three versions.
 
 `indistinguishable` and `overlaps` compare every pair of versions. They can take exponential time if one document can fit many of a schema's alternative records, as when no required key or constant tells them apart. They stay quick where a release keeps such records, reorders them, or adds or relaxes their fields. But where one was split in two, beside 18 such records, each call took 12 s, and every further record doubled that. Building a detector and detecting never do that search.
 
 Building takes time that's quadratic in a schema's depth, and in the number of constants at one place: 1 s for 1,000 levels, and 0.4 s for 8,000 constants. Explaining a record that lacks a different field for each of many alternatives is cubic in their number: 0.3 s a version for 400 of them, and 4 s for 1,000.
+
+Reading a JSON Schema that expands to 100,000 fields took 0.1 to 0.6 s, and building a detector from two of them mostly took 0.1 to 4 s. But building goes by the number of alternatives times the number of different keys in them, and took 21 s for a `oneOf` of 1,000 records that each had 100 keys of their own. Refusing a schema as too large mostly took under 1 s, and at worst 4 s or 0.7 GB.

@@ -187,7 +187,10 @@ fn Options.add(edit self, take schema: Schema) {
     :constant(scalar) => @constants.add(scalar)
     :list(each) => @lists.push(:list(each))
     :record(record) => @records.push(:record(record))
-    scalar_type => @scalar_types.push_unique(scalar_type)
+    // With `push_unique`, a program that imports this package can't prove the claims.
+    other => if not @scalar_types.any(known => other.is_plainly_within(known)) {
+      @scalar_types.push(other)
+    }
   }
 }
 

@@ -185,20 +185,26 @@ fn check_against_validator(edit rng: Rng, source: Str, is_draft_7: Bool, recursi
   }
 }
 
-test "detection agrees with a plain validator" (seed: u64, is_draft_7: Bool) {
+fn check_random_schema(seed: u64, is_draft_7: Bool) {
   var rng = random.new(seed)
   source = random_text(edit rng, is_draft_7)
   check_against_validator(edit rng, source, is_draft_7, recursive_refs: 0)
   for recursive_refs in 1..=2 {
     check_against_validator(edit rng, source, is_draft_7, recursive_refs) catch :too_large {
-      // Only several recursions can make so small a text that large, as in the next test.
+      // Only several recursions can make so small a text that large, as in the last test.
       expect source.count(`"#"`) > 1
     }
   }
 }
 
+test "detection agrees with a plain validator" (seed: u64, is_draft_7: Bool) {
+  check_random_schema(seed, is_draft_7)
+}
+
 test "three recursions under nested, overlapping oneOfs multiply beyond the limit" {
-  var rng = random.new(9782971458630227921)
+  seed: u64 = 9782971458630227921
+  check_random_schema(seed, is_draft_7: false)
+  var rng = random.new(seed)
   source = random_text(edit rng, is_draft_7: false)
   check_against_validator(edit rng, source, is_draft_7: false, recursive_refs: 1)
   expect read_release(source) fails :too_large

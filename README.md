@@ -126,7 +126,7 @@ In the rest, a version with gaps is taken with them waived.
 - They don't show that a call returns. That, and how soon, are only tested: on random schemas, and by growth.tests and test/real_size.stet on large, deep and awkward inputs. A record of about four billion fields is refused by a panic, since the proofs need room to build a document for it.
 - They don't say that the tree is any good. Its choice of probes, the limit on their number, and that each drops the versions it should are only tested. A bad tree can't change `fits`.
 - It's only tested that an explanation needs each thing that it cites as present, and that it blames what's present before what's missing.
-- The order of the groups and of their versions, `exact_int`, and all printing are only tested.
+- Which versions are left out of comparing, the order of the groups and of their versions, `exact_int`, and all printing are only tested.
 
 A program that imports the package proves some of these claims again, which takes about a minute the first time. After changing a proof, run slow/imported.sh to see that this still passes. test/imported.sh runs both examples above, and checks what they print.
 

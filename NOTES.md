@@ -1,9 +1,7 @@
 # Notes
 
 ## Open questions about the spec
-- **Are the two recursive references counted for each schema, or in all?** Here it's in all, on one way down. So if A and B refer to each other, reading goes A, B, A, B, and the next reference is a gap.
-- **Is a `oneOf` a gap everywhere, if it's only one where a recursion is cut off?** Here it's reported, and is a gap only at that depth, as the `$ref` is. So a shallow document still fits.
-- **Is a keyword malformed if its draft forbids it, but its meaning is plain?** Here it is. That covers a name that's repeated in `type` or `required`, and in draft 4 an empty `required` or `enum`, a repeated scalar in `enum`, and `true` or `false` as any schema but `additionalProperties`.
+- **What if a text's first 40 characters aren't enough to rule a version out?** That happens when the version allows a longer constant with the same start, such as a long URL that ends in `/v1` where my document's ends in `/v2`. Here rule 3 wins, and the text is cited whole against that version, however long it is. A start of more than 40 characters would often do instead.
 - **What is a document?** SPEC.md names no format. Here it's JSON, or anything that the caller turns into the same kinds of value.
 - **What is a record schema?** Here it's what the spec's three kinds of evidence can see: required and optional fields, types, constants, lists and alternatives. It has no ranges or patterns, and can't refer to itself. What a JSON Schema says beyond that is a gap.
 - **May a record have keys that its schema doesn't list?** Here it may not, unless the schema says so. Otherwise a key's presence could never count against the releases from before it was added.
@@ -14,9 +12,10 @@
 2. Every version that I'm told fits really does, down to the last field of its whole JSON Schema. A version without gaps never merely may fit.
 3. Every version is named exactly once: it fits, may fit or is eliminated. An elimination has observations that are true of my document, and that are enough to rule the version out.
 4. Leaving out an optional field is never held against a version that allows it. A field is only called missing if the version has a document with that field which matches all the other observations.
-5. Versions are called indistinguishable exactly when no document tells them apart. So versions with gaps aren't compared, unless I ask for their gaps to be waived.
+5. Versions are called indistinguishable exactly when no document tells them apart. So versions with gaps aren't compared, unless I ask for their gaps to be waived. A version without gaps is never left out of the groups or the overlaps, and none is when I waive gaps.
 6. The tree stays short: a document never meets more probes than there are versions, less one.
 7. A JSON Schema that's beyond the one limit on size is refused within seconds, without a crash. An ordinary one that expands to 100,000 fields is inside it.
+8. What's cited as a text's start really is its start, and never ends inside a character. Citing a start never changes which versions fit, may fit or are eliminated.
 
 ## Other rules
 - Numbers are compared by their exact values. So 1.0 and 1e2 are integers, and 3.0 matches the constant 3.
@@ -28,6 +27,8 @@
 - A record can't list a field twice.
 - `fits`, the groups and the overlaps keep the order in which the releases were given.
 - A version is eliminated for one reason, and not for all that's wrong with the document. Versions with the same observations, in the same order and at the same stage, share an entry.
+- A text of more than 40 code points is cited by its first 40, unless rule 3 needs it whole. A start says that the text goes on, so it rules out a constant of just those 40.
+- A version's reason is chosen first, and its texts are then shortened in order. So a text may stay whole although the document has another fault that's shorter to cite.
 - A probe looks at the first item of a list. It looks for the fields of a record's `others` under one key, the first that's named elsewhere. Validation looks at them all.
 - Validation cites a missing field only if the version would take everything that's present, in at least one of its alternatives.
 - A field that one alternative requires may be cited as missing, even if another makes it optional.
@@ -35,7 +36,10 @@
 - A keyword that the chosen draft doesn't have is unknown, and so is ignored, such as `const` in draft 4 or `dependencies` in 2020-12.
 - What's inside a gap, or depends on one, isn't read, and isn't a gap of its own. So `if` is reported, and `then` and `else` aren't.
 - A keyword that its draft says has no effect isn't a gap, such as `"minItems": 0`, `"uniqueItems": false` or an `if` by itself.
+- What a draft forbids is malformed, even if its meaning is plain. That covers a name that's repeated in `type` or `required`, and in draft 4 an empty `required` or `enum`, a repeated scalar in `enum`, and `true` or `false` as any schema but `additionalProperties`.
 - Only what's read can be refused as malformed. An unused definition isn't checked, and nor is a gap's value.
 - `$schema` may start with http or https, and may end with `#`. In a subschema, it chooses the draft for that part.
 - Inside a subschema that has its own `$id`, a pointer starts from that subschema. A `$ref` whose address is an `$id` in the same text is followed. One to an anchor, such as `#name`, is a gap.
 - A `$ref` to something that isn't a schema is refused like one that leads nowhere.
+- Recursive references are counted in all on one way down. So if A and B refer to each other, reading goes A, B, A, B, and the next reference is a gap.
+- A `oneOf` that only overlaps where a recursion is cut off is reported, and is a gap only at that depth, as the `$ref` is. So a shallow document still fits.

@@ -112,6 +112,7 @@ In the rest, a version with gaps is taken with them waived.
 - `fits` and `may_fit` together have exactly the versions that the document satisfies, each in the order that you gave them. None of those is ever eliminated, and every other version is. Each version is named once: in `fits`, in `may_fit` or in one elimination.
 - An elimination's observations are true of the document, and no document of which they're all true satisfies the versions that it names.
 - A field is only cited as missing if its absence makes the difference. The version marks it required, in at least one alternative, and has a document that has the field and matches all of the other observations.
+- `indistinguishable` and `overlaps` leave a version out exactly when it has gaps and you don't waive them. So a version without gaps is never left out, and none is with `waive_gaps: true`.
 - `indistinguishable` puts two versions in one group exactly when neither is left out and no document tells them apart, and names no version twice.
 - `overlaps` lists exactly the pairs that one document can fit and of which neither is left out, once each and in order. Its examples are right, and `only_first` or `only_second` is none only if there's no such document.
 - `Detector` refuses releases exactly when two share a name or no document satisfies one, and names one that's at fault.
@@ -126,7 +127,7 @@ In the rest, a version with gaps is taken with them waived.
 - They don't show that a call returns. That, and how soon, are only tested: on random schemas, and by growth.tests and test/real_size.stet on large, deep and awkward inputs. A record of about four billion fields is refused by a panic, since the proofs need room to build a document for it.
 - They don't say that the tree is any good. Its choice of probes, the limit on their number, and that each drops the versions it should are only tested. A bad tree can't change `fits`.
 - It's only tested that an explanation needs each thing that it cites as present, and that it blames what's present before what's missing.
-- Which versions are left out of comparing, the order of the groups and of their versions, `exact_int`, and all printing are only tested.
+- The order of the groups and of their versions, `exact_int`, and all printing are only tested.
 
 A program that imports the package proves some of these claims again, which takes about a minute the first time. After changing a proof, run slow/imported.sh to see that this still passes. test/imported.sh runs both examples above, and checks what they print.
 

@@ -114,6 +114,13 @@ pub fn Detector.new(releases: [(Str, Schema)], probes_per_version: u16 = 8) -> D
 
   claim if succeeds { result.certain.is_empty() }
 
+  // The groups and the overlaps cover every handwritten version.
+  claim if succeeds {
+    every (name, _) in releases {
+      result.is_compared(name, true) and result.is_compared(name, false)
+    }
+  }
+
   // It only refuses releases for a reason that's true of them.
   claim if fails :duplicate_name(name) {
     any j in 0..releases.size {
@@ -149,6 +156,13 @@ pub fn Detector.of_releases(releases: [(Str, Release)], probes_per_version: u16 
 
   claim if succeeds {
     result.certain.is_empty() == every (_, release) in releases { release.gaps.is_empty() }
+  }
+
+  // A version without gaps is never left out of comparing, and none is when gaps are waived.
+  claim if succeeds {
+    every (name, release) in releases {
+      result.is_compared(name, true) and result.is_compared(name, false) == release.gaps.is_empty()
+    }
   }
 
   claim if fails :duplicate_name(name) {
@@ -325,6 +339,11 @@ fn Detector.eliminate(
 
 // Nothing exact can be said of a version with gaps, so it's left out unless they're waived.
 pub fn Detector.is_compared(self, name: Text, waive_gaps: Bool) -> Bool {
+  // The claims on the groups and the overlaps call this too, so only these say who's left out.
+  claim if @versions.has(name) and not @certain.has(name) { result }
+  claim if @versions.has(name) and @certain.has(name) { result == waive_gaps }
+  claim if result { @versions.has(name) }
+
   @versions.has(name) and (waive_gaps or not @certain.has(name))
 }
 

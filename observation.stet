@@ -8,8 +8,12 @@ import ./schema { Schema, satisfies }
 
 pub type Step = key(Text) | item(Size)
 
-// :missing means that the record or list around the place is there, and has nothing at it.
-pub type Found = missing | scalar(Scalar) | list | record
+pub type Found =
+  | missing  // The record or list around the place is there, and has nothing at it.
+  | scalar(Scalar)
+  | text_start(Text)  // A text that starts with these characters, and has more.
+  | list
+  | record
 
 // An empty path is the whole document.
 pub data Observation { path: List<Step>, found: Found }
@@ -19,6 +23,7 @@ Found is Shown {
     match self {
       :missing => "missing"
       :scalar(scalar) => "{scalar}"
+      :text_start(start) => "a text that starts with {json.quote(start)}"
       :list => "a list"
       :record => "a record"
     }
@@ -26,7 +31,10 @@ Found is Shown {
 }
 
 Observation is Shown {
-  fn text(self) -> Text { "{path_text(@path)} is {@found}" }
+  fn text(self) -> Text {
+    if @found is :text_start(start) { return "{path_text(@path)} starts with {json.quote(start)}" }
+    "{path_text(@path)} is {@found}"
+  }
 }
 
 // Writes a path as JSONPath does, as in $.layers[0]["fill color"].
@@ -52,7 +60,7 @@ fn is_plain_name(key: Str) -> Bool {
 // What it means for an observation to be true of a value.
 pub spec fn is_found(value: Value, path: [Step], found: Found) -> Bool {
   step = path.first() else return match value {
-    :scalar(scalar) => found is :scalar(seen) and seen == scalar
+    :scalar(scalar) => is_true_of_scalar(found, scalar)
     :list(_) => found is :list
     :record(_) => found is :record
   }
@@ -71,6 +79,19 @@ pub spec fn is_found(value: Value, path: [Step], found: Found) -> Bool {
     }
     else => false
   }
+}
+
+pub spec fn is_true_of_scalar(found: Found, scalar: Scalar) -> Bool {
+  match found {
+    :scalar(seen) => seen == scalar
+    :text_start(start) => scalar is :text(text) and is_start_of(start, text)
+    :missing | :list | :record => false
+  }
+}
+
+// The text goes on after its start, which doesn't end inside a character.
+pub spec fn is_start_of(start: Text, text: Text) -> Bool {
+  start.size < text.size and text.starts_with(start) and text.is_boundary(start.size)
 }
 
 // The value has something at this path.
@@ -126,6 +147,8 @@ internal spec fn suits_the_top(schema: Schema, path: [Step], found: Found) -> Bo
     (:record(_), none) => found is :record
     (:record(record), some(:key(key))) =>
       path.size > 1 or found is not :missing or not record.requires(key)
+    (:text, none) => found is :scalar(:text(_)) | :text_start(_)
+    (:constant(constant), none) => is_true_of_scalar(found, constant)
     (_, none) => found is :scalar(scalar) and satisfies(:scalar(scalar), schema)
     else => false
   }
@@ -205,7 +228,17 @@ internal fn contradicts(schema: Schema, path: [Step], found: Found) -> Bool {
       some(:item(_)) => true
     }
     :bool | :integer | :number | :text | :constant(_) =>
-      not (path.is_empty() and found is :scalar(scalar) and schema.accepts_scalar(scalar))
+      not (path.is_empty() and suits_scalar_schema(schema, found))
+  }
+}
+
+fn suits_scalar_schema(schema: Schema, found: Found) -> Bool {
+  match (schema, found) {
+    (_, :scalar(scalar)) => schema.accepts_scalar(scalar)
+    (:text, :text_start(_)) => true
+    (:constant(:text(text)), :text_start(start)) =>
+      text.strip_prefix(start) is some(rest) and not rest.is_empty()
+    else => false
   }
 }
 

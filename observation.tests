@@ -37,3 +37,17 @@ test "alternatives are only contradicted when all of them are" {
   expect contradicts(schema, [:key("a")], :missing)
   expect not contradicts(schema, [], each(Found.record, Found.scalar(:null)))
 }
+
+test "a text's start is quoted like a whole text" {
+  found = Found.text_start("a\n\"b")
+  expect "{Observation { path: [:key("body")], found }}" == `$.body starts with "a\n\"b"`
+  expect "{found}" == `a text that starts with "a\n\"b"`
+}
+
+test "a text's start contradicts a schema unless that allows a longer text with the same start" {
+  start = Found.text_start("ab")
+  expect contradicts(each(Schema.integer, list_of(:text), record([])), [], start)
+  expect contradicts(exact_text(each("a", "ab", "acb")), [], start)
+  expect contradicts(:text, [:key("a")], start)
+  expect not contradicts(each(Schema.anything, Schema.text, nullable(exact_text("abé"))), [], start)
+}

@@ -25,7 +25,7 @@ internal fn kind_of(found: Found) -> Kind? {
   match found {
     :missing | :scalar(:null | :bool(_)) => none
     :scalar(:number(number)) => if number.is_integer { :integer } else { :fraction }
-    :scalar(:text(_)) => :text
+    :scalar(:text(_)) | :text_start(_) => :text
     :list => :list
     :record => :record
   }

@@ -80,6 +80,7 @@ fn having(path: [Step], found: Found) -> Schema {
     return match found {
       :missing => nothing
       :scalar(scalar) => :constant(scalar)
+      :text_start(_) => panic("trimming shortens no text")
       :list => list_of(:anything)
       :record => record([], others: :anything)
     }

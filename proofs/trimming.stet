@@ -54,6 +54,11 @@ proof fn a_document_is_left(
   require if schema is :record(record) { record.fields.size + steps.size <= most_keys }
   claim not are_conclusive(observations, schema)
 
+  // The document may only share its start with a constant, so it's the constant that's left.
+  if schema is :constant(constant) {
+    prove satisfies(:scalar(constant), schema) and are_true_of(observations, :scalar(constant))
+  }
+
   if schema is :list(each) {
     if document is :list(items) {
       // An observed item can be repeated to fill the list. With none, an empty list will do.

@@ -15,6 +15,9 @@ pub type Found =
   | list
   | record
 
+// A text with more code points than this is cited by its start.
+pub const cited_characters = 40
+
 // An empty path is the whole document.
 pub data Observation { path: List<Step>, found: Found }
 
@@ -168,6 +171,14 @@ internal fn Observation.holder(self) -> Observation {
     path: @path[..@path.size - 1],
     found: if @path.last() is some(:key(_)) { :record } else { :list },
   }
+}
+
+// Returns the observation of just the text's start, or none if this isn't of a long text.
+internal fn Observation.shortened(self) -> Observation? {
+  :scalar(:text(text)) = @found else return none
+  start = text.first_chars(cited_characters)
+  if start.size == text.size { return none }
+  Observation { path: @path, found: :text_start(start) }
 }
 
 internal fn describe(value: Value) -> Found {

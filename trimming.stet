@@ -1,4 +1,4 @@
-// Drops the observations that an explanation doesn't need.
+// Drops the observations that an explanation doesn't need, and the ends of its long texts.
 //
 // Each alternative of a schema is explained separately. So one of them may be faulted for lacking a
 // field that the schema as a whole lets a document leave out, although what ruled out the others
@@ -71,6 +71,16 @@ pub fn trim(edit observations: List<Observation>, schema: Schema) {
     if observations[index].found is :missing { continue }
     rest = observations[..index] + observations[index + 1..]
     if rule_out(rest, schema) { observations = rest }
+  }
+}
+
+// Cites each long text by its start, unless that would no longer rule the schema out, as when the
+// schema has a long constant that starts the same way.
+pub fn shorten_texts(edit observations: List<Observation>, schema: Schema) {
+  for index in 0..observations.size {
+    start = observations[index].shortened() else continue
+    whole = replace(edit observations[index], start)
+    if not rule_out(observations, schema) { observations[index] = whole }
   }
 }
 

@@ -12,7 +12,7 @@ import ./release { Release, is_certain }
 import ./schema { Schema, has_a_document, have_same_documents, satisfies }
 import ./search { example }
 import ./tree { Tree, Turn, is_within }
-import ./trimming { lone_absence_is_decisive, trim }
+import ./trimming { lone_absence_is_decisive, shorten_texts, trim }
 import ./validation {
   are_absences_decisive, are_conclusive, are_fair_to, are_true_of, explain, objection_along,
 }
@@ -300,12 +300,11 @@ fn Detector.probe(self, document: Value, edit eliminations: List<Elimination>) -
   dropped
 }
 
-// Versions that fall to the same observations share one entry. That also keeps a long text in the
-// document from being held once for each of them.
+// Versions share one entry if their observations are the same once long texts are shortened.
 fn Detector.eliminate(
   self,
   name: Str,
-  observations: [Observation],
+  take observations: List<Observation>,
   stage: Stage,
   edit eliminations: List<Elimination>,
 ) {
@@ -315,7 +314,7 @@ fn Detector.eliminate(
     and are_fair_to(observations, pruned)
     and are_absences_decisive(observations, pruned)
   claim every document: Value {
-    if are_true_of(observations, document)
+    if are_true_of(old observations, document)
         and are_justified(old eliminations, @versions, document) {
       are_justified(eliminations, @versions, document)
     }
@@ -330,6 +329,7 @@ fn Detector.eliminate(
     is_eliminated(other, eliminations) == (other == name or is_eliminated(other, old eliminations))
   }
 
+  shorten_texts(edit observations, @pruned[name])
   prove are_absences_decisive(observations, @versions[name])
   match eliminations.find_where(each => each.stage == stage and each.observations == observations) {
     some(index) => eliminations[index].versions.push(name)

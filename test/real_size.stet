@@ -32,6 +32,15 @@ fn long_document() {
   check("{detection.eliminations[0]}" == "not 1: $[500000].id is missing", "a long document")
 }
 
+fn long_text() {
+  detector = Detector([("1", list_of(:integer))])
+  detection = detector.detect_json(`[1, "` + "é".repeat(50_000_000) + `"]`)
+  check(
+    "{detection.eliminations[0]}" == "not 1: $[1] starts with \"{"é".repeat(40)}\"",
+    "a long text",
+  )
+}
+
 fn deep_document() {
   detector = Detector([("any", list_of(:anything)), ("flat", list_of(:text))])
   source = "[".repeat(10_000) + "]".repeat(10_000)
@@ -58,6 +67,7 @@ fn deep_schemas() {
 fn main() {
   many_releases()
   long_document()
+  long_text()
   deep_document()
   deep_schemas()
 }

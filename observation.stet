@@ -97,6 +97,19 @@ pub spec fn is_start_of(start: Text, text: Text) -> Bool {
   start.size < text.size and text.starts_with(start) and text.is_boundary(start.size)
 }
 
+// The claims spell out the 40, so that they check `cited_characters` too.
+pub spec fn is_long_text(found: Found) -> Bool {
+  found is :scalar(:text(text)) and text.char_count() > 40
+}
+
+pub spec fn is_shortening_of(shorter: Observation, whole: Observation) -> Bool {
+  shorter.path == whole.path
+    and whole.found is :scalar(:text(text))
+    and shorter.found is :text_start(start)
+    and is_start_of(start, text)
+    and start.char_count() == 40
+}
+
 // The value has something at this path.
 pub spec fn is_present(value: Value, path: [Step]) -> Bool {
   step = path.first() else return true
@@ -175,6 +188,9 @@ internal fn Observation.holder(self) -> Observation {
 
 // Returns the observation of just the text's start, or none if this isn't of a long text.
 internal fn Observation.shortened(self) -> Observation? {
+  claim (result is not none) == is_long_text(@found)
+  claim if result is some(shorter) { is_shortening_of(shorter, self) }
+
   :scalar(:text(text)) = @found else return none
   start = text.first_chars(cited_characters)
   if start.size == text.size { return none }
@@ -191,7 +207,7 @@ internal fn describe(value: Value) -> Found {
 
 // Returns what's at the path, or none if the record or list that would hold it isn't there.
 internal fn look(value: Value, path: [Step]) -> Found? {
-  claim if result is some(found) { is_found(value, path, found) }
+  claim if result is some(found) { is_found(value, path, found) and found is not :text_start(_) }
 
   step = path.first() else return describe(value)
   match (value, step) {
@@ -264,4 +280,10 @@ internal proof fn holder_comes_first(value: Value, path: [Step], holder: Found, 
 internal proof fn holder_decides(value: Value, path: [Step]) {
   claim (is_found(value, path, :missing) or is_present(value, path))
     == (path.is_empty() or is_found(value, path[..path.size - 1], holder_for(path)))
+}
+
+// Wherever a text is found, so is its start.
+internal proof fn start_is_found(value: Value, path: [Step], start: Text, text: Text) {
+  require is_start_of(start, text)
+  claim if is_found(value, path, :scalar(:text(text))) { is_found(value, path, :text_start(start)) }
 }

@@ -9,12 +9,13 @@ part proofs/trimming
 import ./document { Value }
 import ./observation {
   Found, Observation, Step, contradicts, holder_decides, is_found, holder_for, is_present, may_hold,
-  suits_the_top,
+  suits_the_top, is_long_text, is_shortening_of, start_is_found,
 }
 import ./pruning { is_pruned, most_keys }
 import ./schema { Record, Schema, is_right_at, records_go_by_keys, satisfies, satisfies_record }
 import ./validation {
-  are_absences_decisive, is_decisive, are_conclusive, are_consistent, are_true_of,
+  are_absences_decisive, is_decisive, are_conclusive, are_consistent, are_true_of, are_brief,
+  are_whole, is_needed_whole,
 }
 
 pub fn trim(edit observations: List<Observation>, schema: Schema) {
@@ -77,8 +78,40 @@ pub fn trim(edit observations: List<Observation>, schema: Schema) {
 // Cites each long text by its start, unless that would no longer rule the schema out, as when the
 // schema has a long constant that starts the same way.
 pub fn shorten_texts(edit observations: List<Observation>, schema: Schema) {
+  proved require are_conclusive(observations, schema) and are_consistent(observations)
+  proved require are_absences_decisive(observations, schema) and are_whole(observations)
+  proved require is_pruned(schema)
+  claim are_brief(observations, schema)
+  claim are_conclusive(observations, schema)
+  claim are_absences_decisive(observations, schema)
+  claim every value: Value {
+    are_true_of(observations, value) or not are_true_of(old observations, value)
+  }
+
+  claim every each in observations { each.found is not :missing or (old observations).has(each) }
+  claim observations.size == old observations.size
+
   for index in 0..observations.size {
+    invariant observations.size == old observations.size
+    invariant are_conclusive(observations, schema) and are_absences_decisive(observations, schema)
+    invariant every value: Value {
+      are_true_of(observations, value) or not are_true_of(old observations, value)
+    }
+
+    invariant every done in 0..index {
+      not is_long_text(observations[done].found) or is_needed_whole(done, observations, schema)
+    }
+
     start = observations[index].shortened() else continue
+    spec long = observations[index]
+    prove every value: Value {
+      is_found(value, start.path, start.found) or not is_found(value, long.path, long.found)
+    } by {
+      if long.found is :scalar(:text(text)) and start.found is :text_start(cited) {
+        start_is_found(value, long.path, cited, text)
+      }
+    }
+
     whole = replace(edit observations[index], start)
     if not rule_out(observations, schema) { observations[index] = whole }
   }

@@ -3,7 +3,7 @@
 import ./document { Value }
 import ./observation {
   Found, Observation, Step, contradicts, describe, holder_comes_first, holder_for, is_found,
-  is_present, is_required, look, may_hold,
+  is_long_text, is_present, is_required, is_shortening_of, look, may_hold,
 }
 import ./schema { Schema, satisfies }
 
@@ -43,6 +43,36 @@ pub spec fn is_decisive(absence: Observation, observations: [Observation], schem
   }
 }
 
+pub spec fn are_whole(observations: [Observation]) -> Bool {
+  every each in observations { each.found is not :text_start(_) }
+}
+
+// Each start has 40 characters, and a longer text is only cited whole where it has to be.
+pub spec fn are_brief(observations: [Observation], schema: Schema) -> Bool {
+  every index, each in observations {
+    if each.found is :text_start(start) {
+      start.char_count() == 40
+    } else {
+      not is_long_text(each.found) or is_needed_whole(index, observations, schema)
+    }
+  }
+}
+
+// The schema has a document whose text starts as this one does, and of which all the other
+// observations are true.
+pub spec fn is_needed_whole(index: Int, observations: [Observation], schema: Schema) -> Bool {
+  whole = observations.get(index) else return false
+  any start: Observation {
+    is_shortening_of(start, whole) and any value: Value {
+      satisfies(value, schema)
+        and is_found(value, start.path, start.found)
+        and every at, other in observations {
+          at == index or is_found(value, other.path, other.found)
+        }
+    }
+  }
+}
+
 // Returns observations that rule the schema out. It takes several only where the schema has
 // alternatives that fail in different places.
 //
@@ -54,6 +84,7 @@ pub fn explain(schema: Schema, value: Value) -> List<Observation> {
   claim are_true_of(result, value)
   claim are_conclusive(result, schema)
   claim are_fair_to(result, schema)
+  claim are_whole(result)
 
   var best = List<Observation>()
   match (schema, value) {
@@ -108,6 +139,7 @@ pub fn objection_along(path: [Step], schema: Schema, value: Value) -> Observatio
     are_true_of([found], value) and are_conclusive([found], schema) and are_fair_to([found], schema)
   }
 
+  claim if result is some(found) { are_whole([found]) }
   claim if result is some(absence) and absence.found is :missing {
     not absence.path.is_empty()
       and may_hold(schema, absence.path[..absence.path.size - 1], holder_for(absence.path))

@@ -14,7 +14,8 @@ import ./search { example }
 import ./tree { Tree, Turn, is_within }
 import ./trimming { lone_absence_is_decisive, shorten_texts, trim }
 import ./validation {
-  are_absences_decisive, are_conclusive, are_fair_to, are_true_of, explain, objection_along,
+  are_absences_decisive, are_brief, are_conclusive, are_consistent, are_fair_to, are_true_of,
+  are_whole, explain, objection_along,
 }
 
 pub type Detector {
@@ -309,6 +310,7 @@ fn Detector.eliminate(
   edit eliminations: List<Elimination>,
 ) {
   proved require @versions.has(name) and not observations.is_empty()
+  proved require are_consistent(observations) and are_whole(observations)
   proved require @pruned.get(name) is some(pruned)
     and are_conclusive(observations, pruned)
     and are_fair_to(observations, pruned)
@@ -555,7 +557,7 @@ spec fn are_justified(
 
 // The observations are true of the document, they're enough to rule out each version that's named,
 // and they call a field missing only if that version requires it, and its absence makes the
-// difference.
+// difference. They cite a long text by its start, unless that wouldn't be enough.
 pub spec fn is_justified(
   elimination: Elimination,
   versions: Map<Text, Schema>,
@@ -571,5 +573,6 @@ pub spec fn is_justified(
         and are_conclusive(observations, schema)
         and are_fair_to(observations, schema)
         and are_absences_decisive(observations, schema)
+        and are_brief(observations, schema)
     }
 }

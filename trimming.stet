@@ -77,7 +77,7 @@ pub fn trim(edit observations: List<Observation>, schema: Schema) {
 
 // Cites each long text by its start, unless that would no longer rule the schema out, as when the
 // schema has a long constant that starts the same way.
-pub fn shorten_texts(edit observations: List<Observation>, schema: Schema) {
+pub fn shorten_texts(edit observations: [Observation], schema: Schema) {
   proved require are_conclusive(observations, schema) and are_consistent(observations)
   proved require are_absences_decisive(observations, schema) and are_whole(observations)
   proved require is_pruned(schema)

@@ -14,8 +14,8 @@ import ./search { example }
 import ./tree { Tree, Turn, is_within }
 import ./trimming { lone_absence_is_decisive, shorten_texts, trim }
 import ./validation {
-  are_absences_decisive, are_brief, are_conclusive, are_consistent, are_fair_to, are_true_of,
-  are_whole, explain, objection_along,
+  are_absences_decisive, are_brief, are_conclusive, are_fair_to, are_true_of, explain,
+  objection_along,
 }
 
 pub type Detector {
@@ -263,6 +263,7 @@ pub fn Detector.detect(self, document: Value) -> Detection {
 
     var observations = explain(@pruned[name], document)
     trim(edit observations, @pruned[name])
+    shorten_texts(edit observations, @pruned[name])
     @eliminate(name, observations, :validation, edit eliminations)
   }
 
@@ -292,7 +293,9 @@ fn Detector.probe(self, document: Value, edit eliminations: List<Elimination>) -
           and @pruned.get(name) is some(pruned)
           and objection_along(turn.path, pruned, document) is some(objection) {
         proof lone_absence_is_decisive(objection, pruned, document)
-        @eliminate(name, [objection], :probe, edit eliminations)
+        var observations = [objection]
+        shorten_texts(edit observations, pruned)
+        @eliminate(name, observations, :probe, edit eliminations)
         dropped.add(name)
       }
     }
@@ -301,22 +304,23 @@ fn Detector.probe(self, document: Value, edit eliminations: List<Elimination>) -
   dropped
 }
 
-// Versions share one entry if their observations are the same once long texts are shortened.
+// Versions that fall to the same observations share one entry. That also keeps a text that has to
+// be cited whole from being held once for each of them.
 fn Detector.eliminate(
   self,
   name: Str,
-  take observations: List<Observation>,
+  observations: [Observation],
   stage: Stage,
   edit eliminations: List<Elimination>,
 ) {
   proved require @versions.has(name) and not observations.is_empty()
-  proved require are_consistent(observations) and are_whole(observations)
   proved require @pruned.get(name) is some(pruned)
     and are_conclusive(observations, pruned)
     and are_fair_to(observations, pruned)
     and are_absences_decisive(observations, pruned)
+    and are_brief(observations, pruned)
   claim every document: Value {
-    if are_true_of(old observations, document)
+    if are_true_of(observations, document)
         and are_justified(old eliminations, @versions, document) {
       are_justified(eliminations, @versions, document)
     }
@@ -331,7 +335,6 @@ fn Detector.eliminate(
     is_eliminated(other, eliminations) == (other == name or is_eliminated(other, old eliminations))
   }
 
-  shorten_texts(edit observations, @pruned[name])
   prove are_absences_decisive(observations, @versions[name])
   match eliminations.find_where(each => each.stage == stage and each.observations == observations) {
     some(index) => eliminations[index].versions.push(name)

@@ -92,8 +92,6 @@ pub fn shorten_texts(edit observations: [Observation], schema: Schema) {
   claim observations.size == old observations.size
 
   for index in 0..observations.size {
-    invariant observations.size == old observations.size
-    invariant are_conclusive(observations, schema) and are_absences_decisive(observations, schema)
     invariant every value: Value {
       are_true_of(observations, value) or not are_true_of(old observations, value)
     }

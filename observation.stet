@@ -283,7 +283,9 @@ internal proof fn holder_decides(value: Value, path: [Step]) {
 }
 
 // Wherever a text is found, so is its start.
-internal proof fn start_is_found(value: Value, path: [Step], start: Text, text: Text) {
-  require is_start_of(start, text)
-  claim if is_found(value, path, :scalar(:text(text))) { is_found(value, path, :text_start(start)) }
+internal proof fn start_is_found(value: Value, path: [Step], shorter: Found, whole: Found) {
+  require shorter is :text_start(start)
+    and whole is :scalar(:text(text))
+    and is_start_of(start, text)
+  claim if is_found(value, path, whole) { is_found(value, path, shorter) }
 }

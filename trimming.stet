@@ -105,9 +105,7 @@ pub fn shorten_texts(edit observations: [Observation], schema: Schema) {
     prove every value: Value {
       is_found(value, start.path, start.found) or not is_found(value, long.path, long.found)
     } by {
-      if long.found is :scalar(:text(text)) and start.found is :text_start(cited) {
-        start_is_found(value, long.path, cited, text)
-      }
+      start_is_found(value, long.path, start.found, long.found)
     }
 
     whole = replace(edit observations[index], start)

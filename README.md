@@ -41,6 +41,11 @@ demo/main.stet is a longer example, which also prints the tree.
 | `overlaps()` | Each pair of versions that one document can fit, with an example of that, and of a document that fits only one of them where there is any. |
 | `tree` | The decision tree, to print or inspect. It has at most 8 probes for each version, unless you pass `probes_per_version`. |
 
+## Long texts
+An observation cites a text of more than 40 characters by its first 40, as in `$.image starts with "0123456789012345678901234567890123456789"`. A character is a Unicode code point, however the document escaped it. The observation's `found` is then `:text_start(start)`, which holds just those characters, and means that the text has more. A whole text is `:scalar(:text(text))`, and prints with `is`.
+
+A long text is still cited whole where its start wouldn't rule the version out. That only happens if the version has a constant of more than 40 characters with the same start, such as a long URL that only differs at its end. Keys, numbers, the printed tree and the overlaps' examples are always whole.
+
 ## Schemas
 | Write | For |
 |-|-|
@@ -112,6 +117,8 @@ In the rest, a version with gaps is taken with them waived.
 - `fits` and `may_fit` together have exactly the versions that the document satisfies, each in the order that you gave them. None of those is ever eliminated, and every other version is. Each version is named once: in `fits`, in `may_fit` or in one elimination.
 - An elimination's observations are true of the document, and no document of which they're all true satisfies the versions that it names.
 - A field is only cited as missing if its absence makes the difference. The version marks it required, in at least one alternative, and has a document that has the field and matches all of the other observations.
+- What's cited as a text's start is its first 40 characters, and never ends inside one. The text has more.
+- A text of more than 40 characters is only cited whole if its start wouldn't do. The version has a document that matches that start and all of the other observations.
 - `indistinguishable` and `overlaps` leave a version out exactly when it has gaps and you don't waive them. So a version without gaps is never left out, and none is with `waive_gaps: true`.
 - `indistinguishable` puts two versions in one group exactly when neither is left out and no document tells them apart, and names no version twice.
 - `overlaps` lists exactly the pairs that one document can fit and of which neither is left out, once each and in order. Its examples are right, and `only_first` or `only_second` is none only if there's no such document.

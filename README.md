@@ -108,33 +108,36 @@ Anything else that limits documents is a *gap*. A release's `gaps` has each one'
 - the square of the depth, in subschemas and through references. So no schema is much over 3,000 levels deep.
 
 ## What's proved
-These hold for every schema and every document, whenever the call returns. The first three are about reading. They start from the *unfolded* schema, whose keywords have been picked out for its draft and whose references have been followed, and they hold whatever its gaps allow.
+These hold for every schema and every document, whenever the call returns.
+
+Reading a JSON Schema first *unfolds* it: it picks out the keywords of its draft, and follows its references. That step is only tested. From there on, these are proved, whatever the gaps allow:
 - A version is eliminated exactly when the document fails its unfolded schema with gaps waived. So it's never eliminated if the document satisfies the whole of that schema.
 - When a version fits, the document satisfies its whole unfolded schema, with exactly one alternative of each `oneOf`.
-- A version with no `gaps` never merely may fit.
+- A version with no `gaps` either fits or is eliminated. It's never in `may_fit`.
 
-In the rest, a version with gaps is taken with them waived.
+The rest hold for handwritten versions too. Here, a document *satisfies* a version if it does so with any gaps waived.
 - `fits` and `may_fit` together have exactly the versions that the document satisfies, each in the order that you gave them. None of those is ever eliminated, and every other version is. Each version is named once: in `fits`, in `may_fit` or in one elimination.
-- An elimination's observations are true of the document, and no document of which they're all true satisfies the versions that it names.
+- An elimination's observations are true of the document. Together they rule out each version that it names, whatever else the document holds.
 - A field is only cited as missing if its absence makes the difference. The version marks it required, in at least one alternative, and has a document that has the field and matches all of the other observations.
 - What's cited as a text's start is its first 40 characters, and never ends inside one. The text has more.
 - A text of more than 40 characters is only cited whole if its start wouldn't do. The version has a document that matches that start and all of the other observations.
 - `indistinguishable` and `overlaps` leave a version out exactly when it has gaps and you don't waive them. So a version without gaps is never left out, and none is with `waive_gaps: true`.
-- `indistinguishable` puts two versions in one group exactly when neither is left out and no document tells them apart, and names no version twice.
-- `overlaps` lists exactly the pairs that one document can fit and of which neither is left out, once each and in order. Its examples are right, and `only_first` or `only_second` is none only if there's no such document.
+- Of the versions that aren't left out, `indistinguishable` puts two in one group exactly when the same documents satisfy them. It names no version twice.
+- Of those versions, `overlaps` lists exactly the pairs that one document can satisfy, once each and in order. `fits_both` satisfies both. `only_first` and `only_second` each satisfy just that version, and are none only if there's no such document. An example may break a rule that you waived.
 - `Detector` refuses releases exactly when two share a name or no document satisfies one, and names one that's at fault.
 - `record` keeps the fields that it's given, and fails exactly when two share a name. `required` and `optional` mark a field as they say. `list_of`, `nullable`, `exact_text` and `one_of_texts` allow just the values that they say.
 - `detect_json` gives the answer of `detect` for the document that was read, and fails exactly when reading does. It refuses any source in which the JSON library finds half a surrogate pair.
 - No way down the tree has more probes than there are versions, less one. With no versions, it has none.
 
 ## Where the proofs stop
-- They start from a `Value`. Reading JSON into one, and deciding which numbers are equal or are integers, are only tested, against the JSON library and against many spellings of each number.
-- Getting from a JSON Schema's text to the unfolded schema is only tested. That covers the drafts, which keywords are gaps and what depends on them, references, the gaps' pointers and order, and the refusals. reading/model.tests compares detection with a plain validator on random schemas.
-- The claims would allow a reader that refused every text, called a `oneOf` a gap needlessly, or said "may fit" of a version with gaps where it should say "fits". Only tests rule those out. test/schema_size.stet tries the limit on size from both sides.
-- They don't show that a call returns. That, and how soon, are only tested: on random schemas, and by growth.tests and test/real_size.stet on large, deep and awkward inputs. A record of about four billion fields is refused by a panic, since the proofs need room to build a document for it.
+- The proofs start from a `Value`. Reading JSON into one, and deciding which numbers are equal or are integers, are only tested, against the JSON library and against many spellings of each number.
+- Unfolding a JSON Schema is only tested, and a slip there could eliminate a version wrongly, or say that it fits. It covers the drafts, which keywords are gaps and what depends on them, references, and the refusals. reading/model.tests compares detection with a plain validator on random schemas.
+- It's only tested that `gaps` lists every gap, with the right pointer and in order.
+- The proofs would allow a reader that refused every text, called a `oneOf` a gap needlessly, or said "may fit" of a version with gaps where it should say "fits". Only tests rule those out. test/schema_size.stet tries the limit on size from both sides.
+- The proofs don't show that a call returns. That, and how soon, are only tested: on random schemas, and by growth.tests and test/real_size.stet on large, deep and awkward inputs. A record of about four billion fields is refused by a panic, since the proofs need room to build a document for it.
 - They don't say that the tree is any good. Its choice of probes, the limit on their number, and that each drops the versions it should are only tested. A bad tree can't change `fits`.
-- It's only tested that an explanation needs each thing that it cites as present, and that it blames what's present before what's missing.
-- The order of the groups and of their versions, `exact_int`, and all printing are only tested.
+- It's only tested that an elimination cites no value that it could do without, and that it blames what's present before what's missing.
+- These are only tested too: that versions with the same observations share an elimination, its `stage`, the order of the groups and of their versions, `exact_int`, and all printing.
 
 A program that imports the package proves some of these claims again, which takes about a minute the first time. After changing a proof, run slow/imported.sh to see that this still passes. test/imported.sh runs both examples above, and checks what they print.
 

@@ -1,0 +1,92 @@
+// Shows that awkward releases and documents take seconds, from reading the releases to the answer.
+import vintage { Detector }
+import vintage/json_schema { read_release }
+import vintage/release { Release }
+
+const string = `{"type":"string"}`
+
+fn check<E>(what: Str, is_right: fn() -> Bool fails E) fails E {
+  start = Clock.monotonic()
+  was_right = is_right()
+  time = Clock.monotonic() - start
+  Console.print("{what}: {time}")
+  if not was_right { panic("the answer is wrong") }
+  if time > 10s { panic("that took too long") }
+}
+
+// The releases are named 1, 2 and so on.
+fn detector_of(sources: [Text], recursive_refs: Size = 2) -> Detector {
+  names = List.filled_by(sources.size, n => "{n + 1}")
+  var releases = List<(Str, Release)>()
+  for n, name in names {
+    releases.push((name, read_release(sources[n], recursive_refs)))
+  }
+
+  Detector.of_releases(releases)
+}
+
+// Each member is a key, and the JSON of its value.
+fn braced(members: [(Text, Text)]) -> Text {
+  "\{{members.map(((key, value)) => "\"{key}\":{value}").join(",")}}"
+}
+
+fn object(properties: [(Text, Text)], optional: Str = "") -> Text {
+  keys = properties.filter(((key, _)) => key != optional).map(((key, _)) => "\"{key}\"")
+  braced([
+    ("type", `"object"`),
+    ("properties", braced(properties)),
+    ("required", "[{keys.join(",")}]"),
+  ])
+}
+
+fn constant(text: Str) -> Text { braced([("const", "\"{text}\"")]) }
+
+fn one_of(options: [Text]) -> Text { braced([("oneOf", "[{options.join(",")}]")]) }
+
+type Order = tag_first | sorted
+
+// The members are given with their tag first.
+fn Order.of(self, take members: List<(Text, Text)>) -> List<(Text, Text)> {
+  if self is :sorted { members.sort() }
+  members
+}
+
+fn rich_text_release(types: Size) -> Text {
+  children = `{"type":"array","items":{"$ref":"#"}}`
+  elements = List.filled_by(types, n => {
+    object([("type", constant("t{n}")), ("children", children)], optional: "children")
+  })
+
+  one_of(elements + [object([("type", constant("text")), ("value", string)])])
+}
+
+fn element(n: Int, children: [Text], order: Order) -> Text {
+  braced(order.of([("type", "\"t{n}\""), ("children", "[{children.join(",")}]")]))
+}
+
+// The last child's children end with `extra`.
+fn rich_text(order: Order, extra: [Text]) -> Text {
+  texts = List<Text>.filled(10, `{"type":"text","value":"hello"}`)
+  children = List.filled_by(2_999, i => element(i % 40, texts, order))
+  element(39, children + [element(39, texts + extra, order)], order)
+}
+
+fn detecting_rich_text(order: Order) {
+  releases = [40, 41, 42].map(types => rich_text_release(types))
+  check("rich text that fits, {order}", () => {
+    "{detector_of(releases).detect_json(rich_text(order, []))}" == "fits 1, 2, 3"
+  })
+
+  check("rich text with a late type, {order}", () => {
+    detection = detector_of(releases).detect_json(rich_text(order, [`{"type":"t41"}`]))
+    detection.fits == ["3"]
+      and detection.eliminations.flat_map(each => each.versions) == ["1", "2"]
+      and detection.eliminations.all(elimination => elimination.observations.any(each => {
+        "{each}" == `$.children[2999].children[10].type is "t41"`
+      }))
+  })
+}
+
+fn main() {
+  for order in Order.all { detecting_rich_text(order) }
+}

@@ -4,6 +4,7 @@ pub module
 
 import json
 import ./document { Number, Scalar, Value }
+import ./tags { wrong_tag }
 
 pub type Schema =
   | anything
@@ -144,7 +145,10 @@ pub fn Schema.accepts(self, value: Value) -> Bool {
 
   match self {
     :anything => true
-    :one_of(options) => options.any(option => option.accepts(value))
+    :one_of(options) => options.any(option => match (option, value) {
+      (:record(record), :record(members)) => record.accepts(members, is_alternative: true)
+      else => option.accepts(value)
+    })
     :list(each) => value is :list(items) and items.all(item => each.accepts(item))
     :record(record) => value is :record(members) and record.accepts(members)
     :bool | :integer | :number | :text | :constant(_) =>
@@ -152,7 +156,8 @@ pub fn Schema.accepts(self, value: Value) -> Bool {
   }
 }
 
-internal fn Record.accepts(self, members: Map<Text, Value>) -> Bool {
+// Most of a union's alternatives are wrong for a value, so their tags are looked at first.
+internal fn Record.accepts(self, members: Map<Text, Value>, is_alternative: Bool = false) -> Bool {
   claim result == satisfies_record(members, self)
 
   if @first_missing(members) is some(key) {
@@ -160,6 +165,7 @@ internal fn Record.accepts(self, members: Map<Text, Value>) -> Bool {
     return false
   }
 
+  if is_alternative and wrong_tag(self, members) is not none { return false }
   for key, member in members {
     if not @schema_of(key).accepts(member) { return false }
   }

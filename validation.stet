@@ -6,6 +6,7 @@ import ./observation {
   is_long_text, is_present, is_required, is_shortening_of, look, may_hold,
 }
 import ./schema { Schema, satisfies }
+import ./tags { has_wrong_tag, wrong_tag }
 
 pub spec fn are_true_of(observations: [Observation], value: Value) -> Bool {
   every each in observations { is_found(value, each.path, each.found) }
@@ -77,7 +78,7 @@ pub spec fn is_needed_whole(index: Int, observations: [Observation], schema: Sch
 // alternatives that fail in different places.
 //
 // What's present is preferred to what's absent, so that a square with a bad side isn't blamed for
-// having no radius.
+// having no radius. A wrong tag comes first of all, since the rest of that record may be large.
 pub fn explain(schema: Schema, value: Value) -> List<Observation> {
   proved require not satisfies(value, schema)
   claim not result.is_empty()
@@ -105,6 +106,10 @@ pub fn explain(schema: Schema, value: Value) -> List<Observation> {
       if is_present_fault { return best }
     }
     (:record(record), :record(members)) => {
+      if wrong_tag(record, members) is some(key) {
+        return under(:key(key), explain(record.schema_of(key), members[key]))
+      }
+
       for key, member in members {
         invariant best.is_empty() or are_conclusive(best, schema)
         invariant not best.is_empty() or every other, done in members {
@@ -178,7 +183,8 @@ fn add_new(edit observations: List<Observation>, more: [Observation]) {
 // than an explanation is, and a document may have faults throughout.
 fn has_present_fault(schema: Schema, value: Value) -> Bool {
   match (schema, value) {
-    (:one_of(options), _) => options.all(option => has_present_fault(option, value))
+    (:one_of(options), _) =>
+      options.all(option => has_wrong_tag(option, value) or has_present_fault(option, value))
     (:list(each), :list(items)) => items.any(item => has_present_fault(each, item))
     (:record(record), :record(members)) =>
       members.any((key, member) => has_present_fault(record.schema_of(key), member))

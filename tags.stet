@@ -1,0 +1,100 @@
+// Tells a union's records apart by their tags, before any work is done on the rest of them. A tag
+// is a constant or an enum in a field, which may be inside other required fields.
+//
+// These are shortcuts. If they find nothing, the caller has to look at the whole record.
+
+import ./document { Value }
+import ./schema { Field, Record, Schema, satisfies }
+
+// A record's fields are looked at in rounds, so that no cheap tag waits for a costly field.
+type Round = constants | short_enums | long_enums | short_unions | long_unions
+
+// This is enough for a JSON Schema without a `type`, which is a union of all the types.
+const short_size = 8
+
+// How many unions deep a tag is looked for. If that had no end, each level of a deep schema would
+// look at all of those below it.
+const nested_unions = 2
+
+fn Round.looks_at(self, field: Field) -> Bool {
+  match field.schema {
+    :constant(_) => self is :constants
+    :record(_) => field.is_required
+    :one_of(options) => field.is_required and not options.is_empty() and self == round_for(options)
+    :anything | :bool | :integer | :number | :text | :list(_) => false
+  }
+}
+
+// A wrong guess only costs time, so this goes by the first and last alternatives.
+fn round_for(options: [Schema]) -> Round {
+  is_enum = options.first() is some(:constant(_)) and options.last() is some(:constant(_))
+  match (is_enum, options.size <= short_size) {
+    (true, true) => :short_enums
+    (true, false) => :long_enums
+    (false, true) => :short_unions
+    (false, false) => :long_unions
+  }
+}
+
+// Whether this alternative is a record that the value's tags rule out.
+pub fn has_wrong_tag(option: Schema, value: Value) -> Bool {
+  claim if result { not satisfies(value, option) }
+
+  option is :record(record) and value is :record(members) and wrong_tag(record, members) is not none
+}
+
+// Returns a key whose member has a tag that the record doesn't allow.
+pub fn wrong_tag(record: Record, members: Map<Text, Value>, unions: Size = nested_unions) -> Str? {
+  from record
+  claim if result is some(key) { is_wrong_at(key, record, members) }
+
+  for round in Round.all {
+    if round.wrong_tag(record, members, unions) is some(key) { return key }
+  }
+
+  none
+}
+
+pub spec fn is_wrong_at(key: Str, record: Record, members: Map<Text, Value>) -> Bool {
+  members.get(key) is some(member) and not satisfies(member, record.schema_of(key))
+}
+
+fn Round.wrong_tag(self, record: Record, members: Map<Text, Value>, unions: Size) -> Str? {
+  from record
+  claim if result is some(key) { is_wrong_at(key, record, members) }
+
+  for key, field in record.fields {
+    if @looks_at(field)
+        and members.get(key) is some(member)
+        and @refuses(field.schema, member, unions) {
+      return key
+    }
+  }
+
+  none
+}
+
+fn Round.refuses(self, schema: Schema, value: Value, unions: Size) -> Bool {
+  claim if result { not satisfies(value, schema) }
+
+  match (schema, value) {
+    (_, :scalar(scalar)) => not schema.accepts_scalar(scalar)
+    (:record(record), :record(members)) => @wrong_tag(record, members, unions) is not none
+    (:one_of(options), _) => unions > 0 and options.all(option => {
+      Round.all.any(round => round.refuses(option, value, unions - 1))
+        or has_forbidden_key(option, value)
+    })
+    (:anything, _) | (:list(_), :list(_)) => false
+    else => true
+  }
+}
+
+// An inner union's alternatives may keep their tags under different keys.
+fn has_forbidden_key(option: Schema, value: Value) -> Bool {
+  claim if result { not satisfies(value, option) }
+
+  option is :record(record)
+    and record.others is :one_of([])
+    and value is :record(members)
+    and members.any((key, _) => not record.fields.has(key))
+}

@@ -3,6 +3,7 @@ import vintage { Detector }
 import vintage/json_schema { read_release }
 import vintage/release { Release }
 
+const integer = `{"type":"integer"}`
 const string = `{"type":"string"}`
 
 fn check<E>(what: Str, is_right: fn() -> Bool fails E) fails E {
@@ -42,6 +43,12 @@ fn object(properties: [(Text, Text)], optional: Str = "") -> Text {
 fn constant(text: Str) -> Text { braced([("const", "\"{text}\"")]) }
 
 fn one_of(options: [Text]) -> Text { braced([("oneOf", "[{options.join(",")}]")]) }
+
+fn reference(name: Str) -> Text { braced([("$ref", "\"#/$defs/{name}\"")]) }
+
+fn with_definitions(schema: Str, definitions: [(Text, Text)]) -> Text {
+  "\{\"$defs\":{braced(definitions)},{schema[1..]}"
+}
 
 type Order = tag_first | sorted
 
@@ -87,6 +94,54 @@ fn detecting_rich_text(order: Order) {
   })
 }
 
+fn envelopes(levels: Size, types: Size, id: Str, order: Order) -> Text {
+  unions = List<(Text, Text)>.filled_by(levels, level => {
+    data = reference("l{level + 1}")
+    options =
+      List.filled_by(types, n => object(order.of([("type", constant("t{n}")), ("data", data)])))
+    ("l{level}", one_of(options))
+  })
+
+  with_definitions(reference("l0"), unions + [("l{levels}", object([("id", id)]))])
+}
+
+fn comparing_envelopes(levels: Size, types: Size, order: Order) {
+  check("{levels} levels of {types} types, {order}", () => {
+    detector = detector_of([integer, string].map(id => envelopes(levels, types, id, order)))
+    detector.indistinguishable().is_empty() and detector.overlaps().is_empty()
+  })
+}
+
+fn event_log(when: Str, order: Order) -> Text {
+  events = List.filled_by(200, n => {
+    object(order.of([("type", constant("t{n}")), ("actor", reference("actor")), ("when", when)]))
+  })
+
+  actor = object(List<(Text, Text)>.filled_by(100, n => ("f{n}", string)))
+  with_definitions(one_of(events), [("actor", actor)])
+}
+
+// There are two kinds of release, and `count` of each.
+fn comparing_event_logs(count: Size, order: Order) {
+  releases = [integer, string].flat_map(when => List.filled(count, event_log(when, order)))
+  groups = [1, count + 1].map(first => List.filled_by(count, n => "{first + n}"))
+  check("{releases.size} event logs, {order}", () => {
+    detector = detector_of(releases)
+    overlaps = detector.overlaps()
+    detector.indistinguishable() == groups
+      and overlaps.size == count * (count - 1)
+      and overlaps.all(
+        each => groups.any(group => group.has(each.first) and group.has(each.second))
+      )
+  })
+}
+
 fn main() {
-  for order in Order.all { detecting_rich_text(order) }
+  for order in Order.all {
+    detecting_rich_text(order)
+    comparing_envelopes(2, 100, order)
+    comparing_envelopes(3, 20, order)
+    comparing_event_logs(3, order)
+    comparing_event_logs(10, order)
+  }
 }

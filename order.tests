@@ -5,6 +5,7 @@ import ./document { Value, parse_json }
 import ./schema {
   Field, Schema, exact_int, exact_text, list_of, nullable, optional, record, required,
 }
+import ./search { example }
 import ./vintage { Detector }
 
 // How a record says which of a union's alternatives it is.
@@ -46,23 +47,24 @@ fn Holding.value(self, take inner: Value) -> Value {
   }
 }
 
-// Three levels of unions, each of which has this many alternatives. The tags come last.
-fn unions(count: Size, tagging: Tagging, holding: Holding, bottom: Schema) -> Schema {
+// Three levels of unions, each with an alternative for each of the kinds. The tags come last.
+fn unions(kinds: [Int], tagging: Tagging, holding: Holding, bottom: Schema) -> Schema {
   var schema = bottom
   for _ in 0..3 {
-    schema = :one_of(List.filled_by(count, n => {
-      record([holding.field(schema), required("tag", tagging.schema(n))])
-    }))
+    schema =
+      :one_of(kinds.map(n => record([holding.field(schema), required("tag", tagging.schema(n))])))
   }
 
   schema
 }
 
+const sixteen = List<Int>.filled_by(16, n => n)
+
 test "what a tagged record holds isn't validated once for each alternative" {
   tagging = each(Tagging.all)
   holding = each(Holding.all)
   rows = list_of(record([required("id", :integer)]))
-  detector = Detector([("1", unions(16, tagging, holding, rows))])
+  detector = Detector([("1", unions(sixteen, tagging, holding, rows))])
   for last in [`{"id": 1}`, `{"id": 1.5}`, `{}`] {
     var document = parse_json("[" + `{"id": 1},`.repeat(50_000) + last + "]")
     for _ in 0..3 {
@@ -72,4 +74,16 @@ test "what a tagged record holds isn't validated once for each alternative" {
 
     expect detector.detect(document).fits.size == Int(last == `{"id": 1}`)
   }
+}
+
+test "what tagged records hold isn't compared for each pair of alternatives" {
+  tagging = each(Tagging.all)
+  holding = each(Holding.all)
+  integers = unions(sixteen, tagging, holding, :integer)
+  reordered = unions(sixteen.reversed(), tagging, holding, :integer)
+  texts = unions(sixteen, tagging, holding, :text)
+  expect example([integers], [reordered]) is none
+  expect example([integers], [texts]) is not none
+  expect (example([integers, texts], []) is none) == (holding is :required)
+  expect (example([texts, reordered], []) is none) == (holding is :required)
 }

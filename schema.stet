@@ -4,7 +4,7 @@ pub module
 
 import json
 import ./document { Number, Scalar, Value }
-import ./tags { wrong_tag }
+import ./tags { have_different_tags, wrong_tag }
 
 pub type Schema =
   | anything
@@ -261,6 +261,10 @@ pub spec fn have_same_documents(a: Schema, b: Schema) -> Bool {
   every value: Value { satisfies(value, a) == satisfies(value, b) }
 }
 
+internal spec fn are_apart(a: Schema, b: Schema) -> Bool {
+  every value: Value { not (satisfies(value, a) and satisfies(value, b)) }
+}
+
 internal spec fn is_subset(a: Schema, b: Schema) -> Bool {
   every value: Value { satisfies(value, b) or not satisfies(value, a) }
 }
@@ -284,8 +288,8 @@ internal fn Schema.is_plainly_within(self, other: Schema, position: Size = 0) ->
     }
     (_, :one_of(options)) => {
       start = min(position, options.size)
-      options[start..].any(option => @is_plainly_within(option, position))
-        or options[..start].any(option => @is_plainly_within(option, position))
+      options[start..].any(option => @is_plainly_within_option(option, position))
+        or options[..start].any(option => @is_plainly_within_option(option, position))
     }
     (:constant(scalar), _) => other.accepts_scalar(scalar)
     (:list(a), :list(b)) => a.is_plainly_within(b)
@@ -299,6 +303,13 @@ internal fn Schema.is_plainly_within(self, other: Schema, position: Size = 0) ->
     }
     else => false
   }
+}
+
+fn Schema.is_plainly_within_option(self, option: Schema, position: Size) -> Bool {
+  claim if result { is_subset(self, option) }
+
+  if option is :record(_) and have_different_tags(self, option) { return false }
+  @is_plainly_within(option, position)
 }
 
 fn Record.is_plainly_within(self, other: Record) -> Bool {

@@ -9,6 +9,7 @@ import ./schema {
   Record, Schema, alternatives, constants_in, is_among, is_right_at, records_go_by_keys, satisfies,
   satisfies_any, satisfies_record,
 }
+import ./tags { have_different_tags }
 
 pub spec fn is_example(value: Value, fits: [Schema], misses: [Schema]) -> Bool {
   satisfies_all(value, fits) and not satisfies_any(value, misses)
@@ -160,7 +161,7 @@ fn container_choices(schemas: [read Schema]) -> List<List<read Schema>> {
   choices
 }
 
-// Returns each of the choices with each of the options added.
+// Returns each of the choices with each of the options added, unless their tags differ.
 fn extended(choices: [List<read Schema>], options: [read Schema]) -> List<List<read Schema>> {
   claim every value: Value {
     satisfies_a_choice(value, result)
@@ -173,6 +174,8 @@ fn extended(choices: [List<read Schema>], options: [read Schema]) -> List<List<r
     }
   }
 
+  // A lone pair is only searched once, so its tags would save nothing.
+  is_lone = choices.size == 1 and options.size == 1
   var all = List<List<read Schema>>()
   for choice in choices {
     spec before = all
@@ -183,6 +186,7 @@ fn extended(choices: [List<read Schema>], options: [read Schema]) -> List<List<r
             or (satisfies_all(value, choice) and satisfies_any(value, options[..j])))
       }
 
+      if not is_lone and choice.any(chosen => have_different_tags(chosen, option)) { continue }
       all.push(choice + [option])
     }
   }

@@ -4,10 +4,14 @@
 // These are shortcuts. If they find nothing, the caller has to look at the whole record.
 
 import ./document { Value }
-import ./schema { Field, Record, Schema, satisfies }
+import ./schema { Field, Record, Schema, are_apart, satisfies }
 
 // A record's fields are looked at in rounds, so that no cheap tag waits for a costly field.
-type Round = constants | short_enums | long_enums | short_unions | long_unions
+type Round = constants | short_enums | long_enums | types | short_unions | long_unions
+
+// Comparing two schemas' fields takes a search, so their plain types are worth a look too. A
+// value's types are checked as quickly by validation.
+const tag_rounds: List<Round> = Round.all.filter(round => round is not :types)
 
 // This is enough for a JSON Schema without a `type`, which is a union of all the types.
 const short_size = 8
@@ -21,7 +25,8 @@ fn Round.looks_at(self, field: Field) -> Bool {
     :constant(_) => self is :constants
     :record(_) => field.is_required
     :one_of(options) => field.is_required and not options.is_empty() and self == round_for(options)
-    :anything | :bool | :integer | :number | :text | :list(_) => false
+    :bool | :integer | :number | :text | :list(_) => field.is_required and self is :types
+    :anything => false
   }
 }
 
@@ -48,7 +53,7 @@ pub fn wrong_tag(record: Record, members: Map<Text, Value>, unions: Size = neste
   from record
   claim if result is some(key) { is_wrong_at(key, record, members) }
 
-  for round in Round.all {
+  for round in tag_rounds {
     if round.wrong_tag(record, members, unions) is some(key) { return key }
   }
 
@@ -81,7 +86,7 @@ fn Round.refuses(self, schema: Schema, value: Value, unions: Size) -> Bool {
     (_, :scalar(scalar)) => not schema.accepts_scalar(scalar)
     (:record(record), :record(members)) => @wrong_tag(record, members, unions) is not none
     (:one_of(options), _) => unions > 0 and options.all(option => {
-      Round.all.any(round => round.refuses(option, value, unions - 1))
+      tag_rounds.any(round => round.refuses(option, value, unions - 1))
         or has_forbidden_key(option, value)
     })
     (:anything, _) | (:list(_), :list(_)) => false
@@ -97,4 +102,45 @@ fn has_forbidden_key(option: Schema, value: Value) -> Bool {
     and record.others is :one_of([])
     and value is :record(members)
     and members.any((key, _) => not record.fields.has(key))
+}
+
+// Whether one of the first schema's tags is enough to show that no value satisfies both.
+pub fn have_different_tags(a: Schema, b: Schema, unions: Size = nested_unions) -> Bool {
+  claim if result { are_apart(a, b) }
+
+  // allow(may-not-terminate): each call is on a part of a schema, or has one union less to enter.
+  Round.all.any(round => round.separates(a, b, unions))
+}
+
+fn Round.separates(self, a: Schema, b: Schema, unions: Size) -> Bool {
+  claim if result { are_apart(a, b) }
+
+  match (a, b) {
+    (:anything, _) | (_, :anything) => false
+    (:constant(scalar), other) | (other, :constant(scalar)) => not other.accepts_scalar(scalar)
+    (:record(first), :record(second)) => first.fields.any((key, field) => {
+      @looks_at(field)
+        and (field.is_required or second.requires(key))
+        and @separates(field.schema, second.schema_of(key), unions)
+    })
+    (:record(_), :one_of(options)) if self != round_for(options) => false
+    (:one_of(_), _) | (_, :one_of(_)) => differ_in_each_pair(a, b, unions)
+    (:bool, :bool) | (:text, :text) | (:list(_), :list(_)) => false
+    (:integer | :number, :integer | :number) => false
+    else => true
+  }
+}
+
+// Pairs each of one schema's alternatives with each of the other's.
+fn differ_in_each_pair(a: Schema, b: Schema, unions: Size) -> Bool {
+  claim if result { are_apart(a, b) }
+
+  match (a, b) {
+    (:constant(scalar), _) => not b.accepts_scalar(scalar)
+    // Otherwise a schema that has no documents would differ from itself.
+    (:one_of([]), _) => false
+    (:one_of(options), _) => options.all(option => differ_in_each_pair(option, b, unions))
+    (_, :one_of(options)) => options.all(option => differ_in_each_pair(a, option, unions))
+    else => unions > 0 and have_different_tags(a, b, unions - 1)
+  }
 }

@@ -4,12 +4,8 @@
 // pair of a thousand alternatives.
 
 import ../document { Scalar, Value }
-import ../schema { Record, Schema, satisfies, satisfies_record }
+import ../schema { Record, Schema, are_apart, satisfies, satisfies_record }
 import ./refusal { Budget, InvalidSchema }
-
-pub spec fn are_apart(a: Schema, b: Schema) -> Bool {
-  every value: Value { not (satisfies(value, a) and satisfies(value, b)) }
-}
 
 // Most alternatives are constants, or have a constant under one key. That's their tag, and two with
 // different tags needn't be compared.

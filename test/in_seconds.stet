@@ -136,6 +136,45 @@ fn comparing_event_logs(count: Size, order: Order) {
   })
 }
 
+fn inside(levels: Size, opening: Str, innermost: Str) -> Text {
+  opening.repeat(levels) + innermost + "}".repeat(levels)
+}
+
+fn explaining_wrappers() {
+  releases = [integer, `{"type":"number"}`].map(value => one_of([
+    object([("type", constant("wrap")), ("inner", `{"$ref":"#"}`)]),
+    object([("type", constant("leaf")), ("value", value)]),
+  ]))
+
+  document = inside(400, `{"type":"wrap","inner":`, `{"type":"leaf","value":1.5}`)
+  leaf = "${".inner".repeat(400)}"
+  expected = List.filled_by(400, n => "${".inner".repeat(n)}.type is \"wrap\"")
+    + ["{leaf}.type is \"leaf\"", "{leaf}.value is 1.5"]
+  check("400 wrappers", () => {
+    detection = detector_of(releases, recursive_refs: 400).detect_json(document)
+    detection.fits == ["2"]
+      and detection.eliminations is [only]
+      and only.versions == ["1"]
+      and only.observations.map(each => "{each}").sorted() == expected.sorted()
+  })
+}
+
+fn explaining_by_one_observation() {
+  check("1,000 causes", () => {
+    release =
+      `{"type":["object","null"],"properties":{"code":{"type":"integer"},"cause":{"$ref":"#"}}}`
+    document = inside(1_000, `{"cause":`, `{"code":1.5}`)
+    "{detector_of([release], recursive_refs: 1_000).detect_json(document)}"
+      == "fits no version\n  not 1: ${".cause".repeat(1_000)}.code is 1.5"
+  })
+
+  check("1,500 maps", () => {
+    release = inside(1_500, `{"additionalProperties":`, integer)
+    "{detector_of([release]).detect_json(inside(1_500, `{"a":`, "1.5"))}"
+      == "fits no version\n  not 1: ${".a".repeat(1_500)} is 1.5"
+  })
+}
+
 fn main() {
   for order in Order.all {
     detecting_rich_text(order)
@@ -144,4 +183,7 @@ fn main() {
     comparing_event_logs(3, order)
     comparing_event_logs(10, order)
   }
+
+  explaining_wrappers()
+  explaining_by_one_observation()
 }

@@ -4,7 +4,9 @@
 import random
 import ./document { Value }
 import ./samples { random_schema, tall_schema }
-import ./schema { Field, Schema, exact_int, list_of, nullable, optional, record, required }
+import ./schema {
+  Field, Schema, exact_int, exact_text, list_of, nullable, optional, record, required,
+}
 import ./vintage { Detector }
 
 // Ten fields are named at one level, and every other level is a map, whose keys may be anything.
@@ -132,6 +134,37 @@ test "every call returns for schemas that are 800 levels deep, however they're n
   only_number = overlap.only_second else panic("expected an example")
   expect detector.detect(only_number).fits == ["number"]
   expect detector.indistinguishable().is_empty()
+}
+
+// What else each level of a deep document might have been, and so has to be ruled out there.
+type Rival = scalar | tagged | tagged_by_a_long_text | with_another_key
+
+fn Rival.tag(self) -> Text {
+  "x".repeat(if self is :tagged_by_a_long_text { 41 } else { 1 })
+}
+
+fn Rival.schema(self) -> Schema {
+  match self {
+    :scalar => nullable(:text)
+    :tagged | :tagged_by_a_long_text => record([required("tag", exact_text("y"))], :anything)
+    :with_another_key => record([required("b", :text)], :anything)
+  }
+}
+
+test "a fault that's 600 levels deep is explained, whatever each level has to rule out" {
+  rival = each(Rival.all)
+  (bottom, found) = each((`{"id": 1.5}`, "1.5"), (`{}`, "missing"))
+  schema = nested(600, record([required("id", :integer)]), inner => {
+    :one_of([
+      record([required("a", inner), required("tag", exact_text(rival.tag()))]),
+      rival.schema(),
+    ])
+  })
+
+  source = "\{\"tag\": \"{rival.tag()}\", \"a\": ".repeat(600) + bottom + "}".repeat(600)
+  [elimination] = Detector([("1", schema)]).detect_json(source).eliminations else panic("it fits")
+  expect elimination.observations.size == if rival is :scalar { 1 } else { 601 }
+  expect elimination.observations.any(each => "{each}" == "${".a".repeat(600)}.id is {found}")
 }
 
 // Each alternative is told by its one key, so an empty record lacks something for every one.

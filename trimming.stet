@@ -7,6 +7,7 @@
 part proofs/trimming
 
 import ./document { Value }
+import ./facts { Facts, inside, inside_restates, parts_mirror, top_is_mirrored }
 import ./observation {
   Found, Observation, Step, contradicts, holder_decides, is_found, holder_for, is_present, may_hold,
   suits_the_top, is_long_text, is_shortening_of, start_is_found,
@@ -30,21 +31,27 @@ pub fn trim(edit observations: List<Observation>, schema: Schema) {
   claim every each in observations { each.found is not :missing or (old observations).has(each) }
   claim (old observations).is_empty() or not observations.is_empty()
 
+  var facts = Facts.of(observations)
+
   // Absences go first, so that none is kept in place of something that's present.
-  absences = observations.filter(each => each.found is :missing)
-  for index, absence in reverse absences {
+  for index in reverse 0..observations.size {
+    invariant facts.mirror(observations) and observations.size == old observations.size
     invariant are_conclusive(observations, schema)
     invariant every value: Value {
       are_true_of(observations, value) or not are_true_of(old observations, value)
     }
 
     invariant every each in observations {
-      each.found is not :missing
-        or absences[..index].has(each)
-        or is_decisive(each, observations, schema)
+      each.found is not :missing or (old observations).has(each)
     }
 
-    if not observations.has(absence) { continue }  // It was listed twice.
+    invariant every each in observations[index..] {
+      each.found is not :missing or is_decisive(each, observations, schema)
+    }
+
+    if observations[index].found is not :missing { continue }
+    spec before = observations
+    absence = facts.remove(edit observations, index)
 
     // It also shows that its record is there, which may be all that it's needed for.
     holder = absence.holder()
@@ -55,23 +62,43 @@ pub fn trim(edit observations: List<Observation>, schema: Schema) {
       holder_decides(value, absence.path)
     }
 
-    rest = observations.filter(each => each != absence) + [holder]
+    end = observations.size
+    facts.insert(edit observations, end, holder)
 
-    // The document that `rest` leaves has the record, and so has the field.
-    prove are_conclusive(rest, schema) or is_decisive(absence, observations, schema)
-    prove every each in rest {
-      if each.found is :missing and is_decisive(each, observations, schema) {
-        is_decisive(each, rest, schema)
+    // The document that these leave has the record, and so has the field.
+    prove are_conclusive(observations, schema) or is_decisive(absence, before, schema)
+    prove every each in observations {
+      if each.found is :missing and is_decisive(each, before, schema) {
+        is_decisive(each, observations, schema)
       }
     }
 
-    if rule_out(rest, schema) { observations = rest }
+    if rule_out(facts, schema) { continue }
+    _ = facts.remove(edit observations, end)
+    facts.insert(edit observations, index, absence)
+    prove observations == before
   }
 
   for index in reverse 0..observations.size {
+    invariant facts.mirror(observations) and index <= observations.size
+    invariant are_conclusive(observations, schema) and are_absences_decisive(observations, schema)
+    invariant (old observations).is_empty() or not observations.is_empty()
+    invariant every each in observations {
+      each.found is not :missing or (old observations).has(each)
+    }
+
+    invariant every value: Value {
+      are_true_of(observations, value) or not are_true_of(old observations, value)
+    }
+
     if observations[index].found is :missing { continue }
-    rest = observations[..index] + observations[index + 1..]
-    if rule_out(rest, schema) { observations = rest }
+    spec before = observations
+    present = facts.remove(edit observations, index)
+    prove every each in observations { before.has(each) }
+    proof top_is_mirrored(facts, observations)
+    if rule_out(facts, schema) { continue }
+    facts.insert(edit observations, index, present)
+    prove observations == before
   }
 }
 
@@ -91,7 +118,11 @@ pub fn shorten_texts(edit observations: [Observation], schema: Schema) {
   claim every each in observations { each.found is not :missing or (old observations).has(each) }
   claim observations.size == old observations.size
 
+  // Most eliminations cite no long text, and then there's no need to file anything.
+  if observations.all(each => each.shortened() is none) { return }
+  var facts = Facts.of(observations)
   for index in 0..observations.size {
+    invariant facts.mirror(observations)
     invariant every value: Value {
       are_true_of(observations, value) or not are_true_of(old observations, value)
     }
@@ -108,88 +139,59 @@ pub fn shorten_texts(edit observations: [Observation], schema: Schema) {
       start_is_found(value, long.path, start.found, long.found)
     }
 
-    whole = replace(edit observations[index], start)
-    if not rule_out(observations, schema) { observations[index] = whole }
+    whole = facts.replace(edit observations, index, start)
+    if not rule_out(facts, schema) { _ = facts.replace(edit observations, index, whole) }
   }
 }
 
 // Whether the observations, taken together, leave none of the schema's alternatives standing.
-fn rule_out(observations: [Observation], schema: Schema) -> Bool {
-  claim if result {
-    not observations.is_empty() and are_conclusive(observations, schema)
+//
+// Each alternative first gets a look that enters no further union. That finds a wrong tag before
+// any work is done on the rest of its record.
+fn rule_out(facts: Facts, schema: Schema, is_thorough: Bool = true) -> Bool {
+  claim if result { not facts.is_empty() and leave_nothing(facts, schema) }
+  claim if is_thorough and not facts.is_empty() and is_pruned(schema) {
+    result or leave_a_document(facts, schema)
   }
 
-  claim if not observations.is_empty() and are_consistent(observations) and is_pruned(schema) {
-    result or not are_conclusive(observations, schema)
+  proof the_top_decides(facts, schema)
+  if facts.is_empty() or schema is :anything { return false }
+  if facts.here.any(found => contradicts(schema, [], found)) { return true }
+
+  if schema is :one_of(options) {
+    return is_thorough
+      and options.all(
+        option => rule_out(facts, option, is_thorough: false) or rule_out(facts, option)
+      )
   }
 
-  if observations.is_empty() { return false }
-  if observations.any(each => contradicts(schema, each.path, each.found)) { return true }
-
-  if schema is :one_of(options) { return options.all(option => rule_out(observations, option)) }
-
-  steps = first_steps(observations)
-  for index, step in steps {
-    invariant if are_consistent(observations) and is_pruned(schema) {
-      every done in steps[..index] { can_fill_if_entered(observations, schema, done) }
+  for step, part in facts.parts {
+    invariant if is_thorough and is_pruned(schema) {
+      every done, _ in facts.parts { _rest.has(done) or leave_room_at(done, facts, schema) }
     }
 
-    part = match (schema, step) {
+    proof a_part_decides(facts, step, part, schema)
+    inner = match (schema, step) {
       (:list(each), :item(_)) => each.value
       (:record(record), :key(key)) => record.schema_of(key)
-      else => continue
+      else => return true
     }
 
-    inner = inside(step, observations)
-    if rule_out(inner, part) { return true }
+    if part.here.has(:missing) {
+      if schema is :record(record) and step is :key(key) and record.requires(key) { return true }
+    } else if rule_out(part, inner, is_thorough) {
+      return true
+    }
   }
 
   // The proof that a document is left has to build one, with these keys.
-  if schema is :record(record) and record.fields.size + steps.size > most_keys {
+  if schema is :record(record) and record.fields.size + facts.parts.size > most_keys {
     panic("a record has too many keys")
   }
 
-  prove every document: Value {
-    if are_true_of(observations, document) and is_pruned(schema) {
-      not are_conclusive(observations, schema)
-    }
-  } by {
-    a_document_is_left(observations, steps, schema, document)
+  prove if is_thorough and is_pruned(schema) { leave_a_document(facts, schema) } by {
+    room_leaves_a_document(facts, schema)
   }
 
   false
-}
-
-fn first_steps(observations: [Observation]) -> List<Step> {
-  claim every each in observations { each.path.is_empty() or result.has(each.path[0]) }
-
-  Set.of(observations.filter_map(each => each.path.first())).keys()
-}
-
-// Returns what's known of the part at `step`. If that part is missing, nothing is.
-fn inside(step: Step, observations: [Observation]) -> List<Observation> {
-  claim every value: Value {
-    if are_true_of(observations, value) { describe_part(result, value, step) }
-  }
-
-  claim is_inside(result, step, observations)
-
-  var inner = List<Observation>()
-  for each in observations {
-    if each.path.first() == step and (each.path.size > 1 or each.found is not :missing) {
-      inner.push(Observation { path: each.path[1..], found: each.found })
-    }
-  }
-
-  inner
-}
-
-// If there are any observations, the value has a part at `step`, and they're true of it.
-spec fn describe_part(observations: [Observation], value: Value, step: Step) -> Bool {
-  observations.is_empty() or match (value, step) {
-    (:list(items), :item(index)) => index < items.size and are_true_of(observations, items[index])
-    (:record(members), :key(key)) =>
-      members.get(key) is some(member) and are_true_of(observations, member)
-    else => false
-  }
 }

@@ -89,8 +89,9 @@ pub fn explain(schema: Schema, value: Value) -> List<Observation> {
 
   var best = List<Observation>()
   match (schema, value) {
-    (:one_of(options), :list(_) | :record(_)) => for option in options {
-      add_new(edit best, explain(option, value))
+    (:one_of(options), :list(_) | :record(_)) => {
+      for option in options { add_new(edit best, explain(option, value)) }
+      drop_implied(edit best)
     }
     (:list(each), :list(items)) => for index, item in items {
       invariant best.is_empty() or are_conclusive(best, schema)
@@ -171,12 +172,27 @@ pub fn objection_along(path: [Step], schema: Schema, value: Value) -> Observatio
   none
 }
 
-fn add_new(edit observations: List<Observation>, more: [Observation]) {
+fn add_new(edit observations: List<Observation>, take more: List<Observation>) {
   claim every each in old observations { observations.has(each) }
   claim every each in more { observations.has(each) }
   claim every each in observations { (old observations).has(each) or more.has(each) }
 
-  for each in more { observations.push_unique(each) }
+  more.retain(each => not observations.has(each))
+  observations.append(more)
+}
+
+// Whatever is observed inside a record or a list shows that it's one. Saying that as well, at each
+// level of a deep document, would take memory by the square of its depth.
+fn drop_implied(edit observations: List<Observation>) {
+  proved require are_consistent(observations)
+  claim every each in observations { (old observations).has(each) }
+  claim every value: Value {
+    are_true_of(observations, value) == are_true_of(old observations, value)
+  }
+
+  if observations.any(each => not each.path.is_empty()) {
+    observations.retain(each => not each.path.is_empty())
+  }
 }
 
 // Whether the value would be refused even if no field were required. That's much less work to see
@@ -193,6 +209,10 @@ fn has_present_fault(schema: Schema, value: Value) -> Bool {
 }
 
 // Restates observations of a part as observations of the value that holds it.
-fn under(step: Step, observations: [Observation]) -> List<Observation> {
-  observations.map(each => Observation { path: [step] + each.path, found: each.found })
+fn under(step: Step, take observations: List<Observation>) -> List<Observation> {
+  claim result
+    == observations.map(each => Observation { path: [step] + each.path, found: each.found })
+
+  for edit each in observations { each.path.insert(0, step) }
+  observations
 }

@@ -26,6 +26,37 @@ spec fn is_inside(inner: [Observation], step: Step, observations: [Observation])
   }
 }
 
+// The value has a part at `step`, and the observations are true of it.
+spec fn describe_part(observations: [Observation], value: Value, step: Step) -> Bool {
+  match (value, step) {
+    (:list(items), :item(index)) => index < items.size and are_true_of(observations, items[index])
+    (:record(members), :key(key)) =>
+      members.get(key) is some(member) and are_true_of(observations, member)
+    else => false
+  }
+}
+
+// A part that's observed is either said to be missing, or is there to be looked into.
+proof fn missing_or_entered(step: Step, part: Facts, observations: [Observation]) {
+  require part.mirror(inside(step, observations)) and not part.is_empty()
+  claim any each in observations { each.path.first() == step }
+  claim part.here.has(:missing)
+    == any each in observations { each.path.first() == step and not enters(each, step) }
+  claim if part.here.has(:missing) and are_consistent(observations) {
+    not is_entered(observations, step)
+  }
+
+  claim if not part.here.has(:missing) { is_inside(inside(step, observations), step, observations) }
+  claim if not part.here.has(:missing) {
+    every value: Value {
+      if are_true_of(observations, value) { describe_part(inside(step, observations), value, step) }
+    }
+  }
+
+  top_is_mirrored(part, inside(step, observations))
+  inside_restates(step, observations)
+}
+
 spec fn can_fill(observations: [Observation], step: Step, schema: Schema) -> Bool {
   any part: Value {
     satisfies(part, schema) and can_hold(observations, step, part)
@@ -37,6 +68,125 @@ spec fn can_fill_if_entered(observations: [Observation], schema: Schema, step: S
     (:list(each), :item(_)) => can_fill(observations, step, each)
     (:record(record), :key(key)) => can_fill(observations, step, record.schema_of(key))
     else => true
+  }
+}
+
+// The observations whose paths start with `step` don't rule the schema out.
+spec fn leave_room(observations: [Observation], schema: Schema, step: Step) -> Bool {
+  can_fill_if_entered(observations, schema, step) and every each in observations {
+    each.path.first() != step or suits_the_top(schema, each.path, each.found)
+  }
+}
+
+// These three say of facts what holds of any list of observations that they mirror.
+spec fn leave_nothing(facts: Facts, schema: Schema) -> Bool {
+  every observations: List<Observation> {
+    if facts.mirror(observations) { are_conclusive(observations, schema) }
+  }
+}
+
+spec fn leave_a_document(facts: Facts, schema: Schema) -> Bool {
+  every observations: List<Observation> {
+    if facts.mirror(observations) and are_consistent(observations) {
+      not are_conclusive(observations, schema)
+    }
+  }
+}
+
+spec fn leave_room_at(step: Step, facts: Facts, schema: Schema) -> Bool {
+  every observations: List<Observation> {
+    if facts.mirror(observations) and are_consistent(observations) {
+      leave_room(observations, schema, step)
+    }
+  }
+}
+
+spec fn is_refused(found: Found, schema: Schema) -> Bool {
+  every value: Value {
+    not (is_found(value, [], found) and satisfies(value, schema))
+  }
+}
+
+proof fn the_top_decides(facts: Facts, schema: Schema) {
+  claim if any found in facts.here { is_refused(found, schema) } { leave_nothing(facts, schema) }
+
+  if any found in facts.here { is_refused(found, schema) } {
+    prove every observations: List<Observation> {
+      if facts.mirror(observations) { are_conclusive(observations, schema) }
+    } by {
+      top_is_mirrored(facts, observations)
+    }
+  }
+}
+
+// Whether the facts of the part at `step` rule out the schema that holds it, or leave room in it.
+spec fn part_leaves_nothing(step: Step, part: Facts, schema: Schema) -> Bool {
+  match (schema, step) {
+    (:list(each), :item(_)) => not part.here.has(:missing) and leave_nothing(part, each)
+    (:record(record), :key(key)) => if part.here.has(:missing) {
+      record.requires(key)
+    } else {
+      leave_nothing(part, record.schema_of(key))
+    }
+    else => true
+  }
+}
+
+spec fn part_leaves_room(step: Step, part: Facts, schema: Schema) -> Bool {
+  match (schema, step) {
+    (:list(each), :item(_)) => part.here.has(:missing) or leave_a_document(part, each)
+    (:record(record), :key(key)) => if part.here.has(:missing) {
+      not record.requires(key)
+    } else {
+      leave_a_document(part, record.schema_of(key))
+    }
+    else => false
+  }
+}
+
+proof fn a_part_decides(facts: Facts, step: Step, part: Facts, schema: Schema) {
+  require identical(facts.parts.get(step), some(part)) and schema is not :anything | :one_of(_)
+  claim if part_leaves_nothing(step, part, schema) { leave_nothing(facts, schema) }
+  claim if part_leaves_room(step, part, schema) { leave_room_at(step, facts, schema) }
+
+  prove every observations: List<Observation> {
+    if facts.mirror(observations) and part_leaves_nothing(step, part, schema) {
+      are_conclusive(observations, schema)
+    }
+  } by {
+    parts_mirror(facts, observations, step)
+    missing_or_entered(step, part, observations)
+  }
+
+  prove every observations: List<Observation> {
+    if facts.mirror(observations)
+        and are_consistent(observations)
+        and part_leaves_room(step, part, schema) {
+      leave_room(observations, schema, step)
+    }
+  } by {
+    parts_mirror(facts, observations, step)
+    missing_or_entered(step, part, observations)
+  }
+}
+
+proof fn room_leaves_a_document(facts: Facts, schema: Schema) {
+  require not facts.is_empty() and is_pruned(schema) and schema is not :one_of(_)
+  require every found in facts.here { suits_the_top(schema, [], found) }
+  require every step, _ in facts.parts { leave_room_at(step, facts, schema) }
+  require if schema is :record(record) { record.fields.size + facts.parts.size <= most_keys }
+  claim leave_a_document(facts, schema)
+
+  prove every observations: List<Observation> {
+    every document: Value {
+      if facts.mirror(observations) and are_true_of(observations, document) {
+        not are_conclusive(observations, schema)
+      }
+    }
+  } by {
+    top_is_mirrored(facts, observations)
+    prove every step, _ in facts.parts { leave_room(observations, schema, step) }
+    a_document_is_left(observations, facts.parts.keys(), schema, document)
   }
 }
 

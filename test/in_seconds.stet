@@ -1,5 +1,6 @@
 // Shows that awkward releases and documents take seconds, from reading the releases to the answer.
 import vintage { Detector }
+import vintage/document { parse_json }
 import vintage/json_schema { read_release }
 import vintage/release { Release }
 
@@ -175,6 +176,47 @@ fn explaining_by_one_observation() {
   })
 }
 
+// Each tag is a key and how many values it has. They're named by the key's first letter.
+type Tags = List<(Text, Size)>
+
+fn with_enums(tags: Tags) -> Text {
+  object(tags.map(((key, count)) => {
+    values = List.filled_by(count, n => "\"{key[..1]}{n}\"")
+    (key, braced([("enum", "[{values.join(",")}]")]))
+  }))
+}
+
+fn spelled_out(tags: Tags) -> List<Text> {
+  var choices: List<List<(Text, Text)>> = [[]]
+  for (key, count) in tags {
+    choices = choices.flat_map(chosen => {
+      List.filled_by(count, n => chosen + [(key, constant("{key[..1]}{n}"))])
+    })
+  }
+
+  choices.map(properties => object(properties))
+}
+
+fn comparing_several_tags() {
+  pairs: Tags = [("entity", 20), ("action", 10)]
+  triples: Tags = [("entity", 6), ("action", 6), ("state", 6)]
+  for tags in [pairs, triples] {
+    check("{tags.size} tags", () => {
+      detector = detector_of([with_enums(tags), one_of(spelled_out(tags))])
+      detector.indistinguishable() == [["1", "2"]]
+        and detector.overlaps().map(each => "{each}") == ["1 and 2 have the same documents"]
+    })
+  }
+
+  check("2 tags without their last pair", () => {
+    detector = detector_of([with_enums(pairs), one_of(spelled_out(pairs)[..199])])
+    detector.indistinguishable().is_empty()
+      and detector.overlaps() is [overlap]
+      and "{overlap}" == "every document of 2 fits 1 too"
+      and overlap.only_first == parse_json(`{"entity":"e19","action":"a9"}`)
+  })
+}
+
 fn main() {
   for order in Order.all {
     detecting_rich_text(order)
@@ -186,4 +228,5 @@ fn main() {
 
   explaining_wrappers()
   explaining_by_one_observation()
+  comparing_several_tags()
 }

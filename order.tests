@@ -1,6 +1,7 @@
 // Where required constants tell records apart, the order of keys and fields mustn't matter. These
 // tests fail, by running out of time, if work is done for the records that a tag rules out.
 
+import random
 import ./document { Value, parse_json }
 import ./schema {
   Field, Schema, exact_int, exact_text, list_of, nullable, optional, record, required,
@@ -86,4 +87,48 @@ test "what tagged records hold isn't compared for each pair of alternatives" {
   expect example([integers], [texts]) is not none
   expect (example([integers, texts], []) is none) == (holding is :required)
   expect (example([texts, reordered], []) is none) == (holding is :required)
+}
+
+// The values that a record allows for each of its tags.
+type Block = List<List<Int>>
+
+// Cuts a block into smaller ones that don't overlap, each time along a random tag.
+fn cut(edit rng: random.Rng, block: Block, cuts: Int) -> List<Block> {
+  var blocks: List<Block> = [block]
+  for _ in 0..cuts {
+    index = rng.below(blocks.size)
+    tag = rng.below(block.size)
+    var values = copy blocks[index][tag], other = copy blocks[index]
+    if values.size == 1 { continue }
+    rng.shuffle(edit values)
+    other[tag] = values.split_off(values.size / 2)
+    blocks[index][tag] = values
+    blocks.push(other)
+  }
+
+  rng.shuffle(edit blocks)
+  blocks
+}
+
+fn record_of(block: Block, are_nested: Bool) -> Schema {
+  tags = List.filled_by(block.size, n => {
+    tag: Schema = :one_of(block[n].map(value => exact_int(value)))
+    required("k{n}", if are_nested { record([required("kind", tag)]) } else { tag })
+  })
+
+  record([required("data", nullable(list_of(:text)))] + tags)
+}
+
+test "a record is compared with its parts, however a few tags divide it" (seed: u64) {
+  var rng = random.new(seed)
+  (tags, values) = [(2, 16), (3, 6), (4, 4)][rng.below(3)]
+  are_nested = rng.chance(0.5)
+  block = List.filled(tags, List<Int>.filled_by(values, n => n))
+  cuts = [300, 20_000][rng.below(2)]
+  parts = cut(edit rng, block, cuts).map(part => record_of(part, are_nested))
+  whole = record_of(block, are_nested)
+  all: Schema = :one_of(parts)
+  all_but_one: Schema = :one_of(parts[1..])
+  expect example([whole], [all]) is none
+  expect example([whole], [all_but_one]) is some(value) and parts[0].accepts(value)
 }

@@ -264,9 +264,18 @@ fn find_list(fits: [read Schema], misses: [read Schema]) -> Value? {
   :list(items)
 }
 
-// A record that satisfies all the fits. `broken` has the positions of the misses that each key has
-// been chosen to break, and has to go on breaking.
-data Draft { members: Map<Text, Value> = Map(), broken: Map<Text, List<Size>> = Map() }
+// For each key, the positions of some of the misses.
+type MissesByKey = Map<Text, List<Size>>
+
+// A record that satisfies all the fits. `broken` has the misses that each key has been chosen to
+// break, and has to go on breaking. `kept` has those that it has to suit, because breaking them
+// there has been tried. Without that, a record with several tags would be reached once for each
+// order in which they can be changed.
+data Draft {
+  members: Map<Text, Value> = Map(),
+  broken: MissesByKey = Map(),
+  kept: MissesByKey = Map(),
+}
 
 fn find_record(fits: [read Record], misses: [read Record]) -> Value? {
   claim if result is some(value) { is_record_example(value, fits, misses) }
@@ -277,7 +286,8 @@ fn find_record(fits: [read Record], misses: [read Record]) -> Value? {
   keys = Set.of((fits + misses).flat_map(record => record.fields.keys()))
   var draft = Draft {}
   for key in keys {
-    invariant draft.broken.is_empty() and every other, _ in draft.members { not _rest.has(other) }
+    invariant draft.broken.is_empty() and draft.kept.is_empty()
+    invariant every other, _ in draft.members { not _rest.has(other) }
     invariant every fit in fits {
       every other: Text { _rest.has(other) or is_right_at(other, draft.members, fit) }
     }
@@ -301,6 +311,31 @@ fn find_member(key: Text, fits: [read Record], misses: [read Record]) -> Value? 
   }
 
   example(fits.map(fit => fit.schema_of(key)), misses.map(miss => miss.schema_of(key)))
+}
+
+// The same for a value that also suits each of `kept`. Those are only added to the fits as they're
+// needed, since the fits' alternatives multiply.
+fn find_member_keeping(
+  key: Text,
+  fits: [read Record],
+  kept: [read Record],
+  misses: [read Record],
+) -> Value? {
+  claim if result is some(value) {
+    every fit in fits { satisfies(value, fit.schema_of(key)) }
+  }
+
+  claim if result is none {
+    every members: Map<Text, Value> {
+      not (members.has(key)
+        and is_example_at(key, members, fits, misses)
+        and is_example_at(key, members, kept, []))
+    }
+  }
+
+  value = try find_member(key, fits, misses)
+  unsuited = kept.find_where(record => not record.schema_of(key).accepts(value)) else return value
+  find_member_keeping(key, fits + [kept[unsuited]], kept, misses)
 }
 
 spec fn is_example_at(
@@ -327,11 +362,11 @@ fn break_misses(
   proved require every fit in fits { satisfies_record(draft.members, fit) }
   claim if result is some(value) { is_record_example(value, fits, misses) }
   claim if result is none {
-    every members: Map<Text, Value> { not is_solution(members, draft.broken, fits, misses) }
+    every members: Map<Text, Value> { not is_solution(members, draft, fits, misses) }
   }
 
-  position =
-    misses.find_where(miss => miss.accepts(draft.members)) else return :record(draft.members)
+  position = misses.find_where(miss => miss.accepts(draft.members, is_alternative: true))
+    else return :record(draft.members)
 
   // A key that nobody lists can't get in the way of a later choice, so it needs no second thoughts.
   if example(fits.map(fit => fit.others), [misses[position].others]) is some(value) {
@@ -342,16 +377,21 @@ fn break_misses(
 
   prove every members: Map<Text, Value> {
     every key: Text {
-      if is_solution(members, draft.broken, fits, misses) and not keys.has(key) {
+      if is_solution(members, draft, fits, misses) and not keys.has(key) {
         is_right_at(key, members, misses[position])
       }
     }
   }
 
+  var kept = draft.kept
   for key in keys {
+    invariant every members: Map<Text, Value> {
+      if is_solution(members, draft, fits, misses) { keeps(members, kept, misses) }
+    }
+
     // A solution would have to break the miss at one of the keys that are left.
     invariant every members: Map<Text, Value> {
-      if is_solution(members, draft.broken, fits, misses) {
+      if is_solution(members, draft, fits, misses) {
         every other: Text {
           _rest.has(other) or is_right_at(other, members, misses[position])
         }
@@ -360,46 +400,59 @@ fn break_misses(
 
     positions = (draft.broken.get(key) else []) + [position]
     targets = positions.map(each => misses[each])
+    spared = (draft.kept.get(key) else []).map(each => misses[each])
     prove every members: Map<Text, Value> {
-      if is_solution(members, draft.broken, fits, misses)
+      if is_solution(members, draft, fits, misses)
           and not is_right_at(key, members, misses[position]) {
-        is_example_at(key, members, fits, targets)
+        is_example_at(key, members, fits, targets) and is_example_at(key, members, spared, [])
       }
     }
 
     member: Value? = if targets.all(miss => miss.requires(key))
-        and not fits.any(fit => fit.requires(key)) {
+        and not fits.any(fit => fit.requires(key))
+        and not spared.any(miss => miss.requires(key)) {
       none
     } else {
-      find_member(key, fits, targets) else continue
+      find_member_keeping(key, fits, spared, targets) else continue
     }
 
-    var next = draft
+    var next = Draft { members: draft.members, broken: draft.broken, kept }
     next.broken[key] = positions
     prove every members: Map<Text, Value> {
-      if is_solution(members, draft.broken, fits, misses)
+      if is_solution(members, draft, fits, misses)
           and not is_right_at(key, members, misses[position]) {
-        is_solution(members, next.broken, fits, misses)
+        is_solution(members, next, fits, misses)
       }
     }
 
     if member is some(value) { next.members[key] = value } else { next.members.swap_remove(key) }
     if break_misses(next, keys, fits, misses) is some(found) { return found }
+    kept.get_or_insert(key, []).push(position)
   }
 
   none
 }
 
-// The record is an example, and breaks each miss at the key that was chosen for it.
+// The record is an example, and breaks and keeps each miss at the keys that the draft chose.
 spec fn is_solution(
   members: Map<Text, Value>,
-  broken: Map<Text, List<Size>>,
+  draft: Draft,
   fits: [Record],
   misses: [Record],
 ) -> Bool {
-  is_record_example(:record(members), fits, misses) and every key, positions in broken {
+  is_record_example(:record(members), fits, misses)
+    and keeps(members, draft.kept, misses)
+    and every key, positions in draft.broken {
+      every position in positions {
+        misses.get(position) is some(miss) and not is_right_at(key, members, miss)
+      }
+    }
+}
+
+spec fn keeps(members: Map<Text, Value>, kept: MissesByKey, misses: [Record]) -> Bool {
+  every key, positions in kept {
     every position in positions {
-      misses.get(position) is some(miss) and not is_right_at(key, members, miss)
+      misses.get(position) is some(miss) and is_right_at(key, members, miss)
     }
   }
 }

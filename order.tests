@@ -132,3 +132,22 @@ test "a record is compared with its parts, however a few tags divide it" (seed: 
   expect example([whole], [all]) is none
   expect example([whole], [all_but_one]) is some(value) and parts[0].accepts(value)
 }
+
+test "tags that are together in an inner record aren't searched again at each level above" {
+  var rng = random.new(1)
+  block = List.filled(2, sixteen)
+  whole = in_headers(record_of(block, are_nested: false))
+  parts = cut(edit rng, block, 20_000).map(part => in_headers(record_of(part, are_nested: false)))
+  all: Schema = :one_of(parts)
+  all_but_one: Schema = :one_of(parts[1..])
+  expect example([whole], [all]) is none
+  expect example([whole], [all_but_one]) is some(value) and parts[0].accepts(value)
+}
+
+fn in_headers(take schema: Schema) -> Schema {
+  for _ in 0..3 {
+    schema = record([required("date", :text), required("header", schema)])
+  }
+
+  schema
+}

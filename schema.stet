@@ -323,8 +323,39 @@ fn Record.is_plainly_within(self, other: Record) -> Bool {
     if not @is_plainly_within_at(key, other) { return false }
   }
 
+  @is_plainly_within_unlisted(other)
+}
+
+// Returns the key at which this record isn't plainly within the other, if there's just one.
+internal fn Record.only_difference(self, other: Record) -> Text? {
+  claim if result is some(only) {
+    every key: Text { key == only or is_subset_at(key, self, other) }
+  }
+
+  var only: Text? = none
+  for key, _ in @fields {
+    invariant every done, _ in @fields {
+      _rest.has(done) or only == done or is_subset_at(done, self, other)
+    }
+
+    if @is_plainly_within_at(key, other) { continue }
+    if only is not none { return none }
+    only = key
+  }
+
+  if @is_plainly_within_unlisted(other) { only } else { none }
+}
+
+// The same as `is_plainly_within`, for the keys that this record doesn't list.
+fn Record.is_plainly_within_unlisted(self, other: Record) -> Bool {
+  claim if result {
+    every key: Text { @fields.has(key) or is_subset_at(key, self, other) }
+  }
+
   for key, _ in other.fields {
-    invariant every done, _ in other.fields { _rest.has(done) or is_subset_at(done, self, other) }
+    invariant every done, _ in other.fields {
+      _rest.has(done) or @fields.has(done) or is_subset_at(done, self, other)
+    }
 
     if not @fields.has(key) and not @is_plainly_within_at(key, other) { return false }
   }
@@ -339,6 +370,6 @@ fn Record.is_plainly_within_at(self, key: Text, other: Record) -> Bool {
     and @schema_of(key).is_plainly_within(other.schema_of(key))
 }
 
-spec fn is_subset_at(key: Text, a: Record, b: Record) -> Bool {
+internal spec fn is_subset_at(key: Text, a: Record, b: Record) -> Bool {
   (a.requires(key) or not b.requires(key)) and is_subset(a.schema_of(key), b.schema_of(key))
 }

@@ -284,18 +284,45 @@ fn find_record(fits: [read Record], misses: [read Record]) -> Value? {
   }
 
   keys = Set.of((fits + misses).flat_map(record => record.fields.keys()))
-  var draft = Draft {}
+  var draft = Draft { broken: forced_breaks(fits, misses) }
+  spec forced = draft.broken
   for key in keys {
-    invariant draft.broken.is_empty() and draft.kept.is_empty()
+    invariant identical(draft.broken, forced) and draft.kept.is_empty()
     invariant every other, _ in draft.members { not _rest.has(other) }
     invariant every fit in fits {
       every other: Text { _rest.has(other) or is_right_at(other, draft.members, fit) }
     }
 
-    if fits.any(fit => fit.requires(key)) { draft.members[key] = try find_member(key, fits, []) }
+    if not fits.any(fit => fit.requires(key)) { continue }
+    targets = (draft.broken.get(key) else []).map(each => misses[each])
+    prove every members: Map<Text, Value> {
+      if is_record_example(:record(members), fits, misses) {
+        members.has(key) and is_example_at(key, members, fits, targets)
+      }
+    }
+
+    draft.members[key] = try find_member(key, fits, targets)
   }
 
   break_misses(draft, keys, fits, misses)
+}
+
+// Finds the misses that only one required key could break. Breaking those together takes one search
+// of what the key holds. Taking them in turn would multiply the searches at each level.
+fn forced_breaks(fits: [read Record], misses: [read Record]) -> MissesByKey {
+  claim every members: Map<Text, Value> {
+    if is_record_example(:record(members), fits, misses) { breaks(members, result, misses) }
+  }
+
+  var forced = MissesByKey()
+  if fits.is_empty() or misses.size == 1 { return forced }
+  for position, miss in misses {
+    if fits[0].only_difference(miss) is some(key) and fits[0].requires(key) {
+      forced.get_or_insert(key, []).push(position)
+    }
+  }
+
+  forced
 }
 
 // Returns a value for the key that suits each of the fits and breaks each of the misses.
@@ -442,11 +469,15 @@ spec fn is_solution(
 ) -> Bool {
   is_record_example(:record(members), fits, misses)
     and keeps(members, draft.kept, misses)
-    and every key, positions in draft.broken {
-      every position in positions {
-        misses.get(position) is some(miss) and not is_right_at(key, members, miss)
-      }
+    and breaks(members, draft.broken, misses)
+}
+
+spec fn breaks(members: Map<Text, Value>, broken: MissesByKey, misses: [Record]) -> Bool {
+  every key, positions in broken {
+    every position in positions {
+      misses.get(position) is some(miss) and not is_right_at(key, members, miss)
     }
+  }
 }
 
 spec fn keeps(members: Map<Text, Value>, kept: MissesByKey, misses: [Record]) -> Bool {

@@ -89,6 +89,19 @@ test "what tagged records hold isn't compared for each pair of alternatives" {
   expect (example([texts, reordered], []) is none) == (holding is :required)
 }
 
+test "a tagged record that was split in two isn't compared in full with the other alternatives" {
+  actor = required("actor", record(List.filled_by(100, n => required("f{n}", :text))))
+  releases = [List.filled(1, Schema.bool), [:constant(:bool(true)), :constant(:bool(false))]].map(
+    flags => {
+      Schema.one_of(List.filled_by(1_000, n => n).flat_map(n => {
+        flags.map(flag => record([actor, required("ok", flag), required("tag", exact_int(n))]))
+      }))
+    }
+  )
+
+  expect example([releases[0]], [releases[1]]) is none
+}
+
 // The values that a record allows for each of its tags.
 type Block = List<List<Int>>
 

@@ -35,7 +35,7 @@ pub fn example(fits: [read Schema], misses: [read Schema]) -> Value? {
 
   for choice in container_choices(fits) {
     // allow(may-not-terminate): a call either goes into the schemas' parts, or breaks another miss.
-    if find_container(choice, missed) is some(value) { return value }
+    if find_container(choice, rivals_of(choice, missed)) is some(value) { return value }
   }
 
   none
@@ -48,6 +48,17 @@ fn is_plainly_hopeless(fits: [read Schema], misses: [read Schema]) -> Bool {
   }
 
   misses.any(miss => fits.any(fit => fit.is_plainly_within(miss)))
+}
+
+// Leaves out the misses whose tags differ from a fit's, since any example breaks those anyway. A
+// lone miss is only searched once, so its tags would save nothing.
+fn rivals_of(fits: [read Schema], misses: [read Schema]) -> List<read Schema> {
+  claim every rival in result { is_among(rival, misses) }
+  claim every value: Value {
+    is_example(value, fits, result) == is_example(value, fits, misses)
+  }
+
+  misses.filter(miss => misses.size == 1 or not fits.any(fit => have_different_tags(fit, miss)))
 }
 
 fn find_container(fits: [read Schema], misses: [read Schema]) -> Value? {

@@ -250,6 +250,8 @@ internal fn constants_in(options: [read Schema]) -> Set<Scalar> {
     if option is :constant(scalar) { result.has(scalar) }
   }
 
+  claim every scalar in result { satisfies_any(:scalar(scalar), options) }
+
   Set.of(options.filter_map(option => if option is :constant(scalar) { scalar } else { none }))
 }
 

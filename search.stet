@@ -118,10 +118,22 @@ fn find_scalar(fits: [read Schema], misses: [read Schema]) -> Scalar? {
     a_candidate_stands_in(scalar, candidates, constants, fits + misses)
   }
 
+  // A tag's values are broken one after another, so most of them may be among the misses.
+  missed = constants_in(misses)
+  prove every scalar in missed { not is_example(:scalar(scalar), fits, misses) }
   for scalar in candidates {
-    if fits.all(fit => fit.accepts_scalar(scalar))
+    if not missed.has(scalar)
+        and fits.all(fit => fit.accepts_scalar(scalar))
         and not misses.any(miss => miss.accepts_scalar(scalar)) {
       return scalar
+    }
+  }
+
+  prove every candidate in candidates { not is_example(:scalar(candidate), fits, misses) }
+  prove every scalar: Scalar { not is_example(:scalar(scalar), fits, misses) } by {
+    if candidates.first_where(each => are_treated_alike(scalar, each, fits + misses))
+        is some(candidate) {
+      alike_as_examples(scalar, candidate, fits, misses)
     }
   }
 

@@ -35,3 +35,8 @@ proof fn a_candidate_stands_in(
     }
   }
 }
+
+proof fn alike_as_examples(a: Scalar, b: Scalar, fits: [Schema], misses: [Schema]) {
+  require are_treated_alike(a, b, fits + misses)
+  claim is_example(:scalar(a), fits, misses) == is_example(:scalar(b), fits, misses)
+}

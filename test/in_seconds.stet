@@ -200,8 +200,9 @@ fn spelled_out(tags: Tags) -> List<Text> {
 fn comparing_several_tags() {
   pairs: Tags = [("entity", 20), ("action", 10)]
   triples: Tags = [("entity", 6), ("action", 6), ("state", 6)]
-  for tags in [pairs, triples] {
-    check("{tags.size} tags", () => {
+  lopsided: Tags = [("entity", 2_000), ("action", 2)]
+  for tags in [pairs, triples, lopsided] {
+    check("the tags {tags}", () => {
       detector = detector_of([with_enums(tags), one_of(spelled_out(tags))])
       detector.indistinguishable() == [["1", "2"]]
         and detector.overlaps().map(each => "{each}") == ["1 and 2 have the same documents"]

@@ -4,6 +4,7 @@ import vintage { Detector }
 import vintage/json_schema { read_release }
 
 const string = `{"type": "string"}`
+const doubling = `{"properties": {"a": NEXT, "b": NEXT}}`
 
 // Writes `template` once for each number up to `count`, with that number in place of `mark`.
 fn repeated(count: Size, template: Str, mark: Str = "%") -> Text {
@@ -81,7 +82,6 @@ fn ordinary_schemas() {
 }
 
 fn enormous_schemas() {
-  doubling = `{"properties": {"a": NEXT, "b": NEXT}}`
   check_refused("doubling properties", chain(40, doubling))
   check_refused("wide objects", chain(5, object(1_000, "NEXT")))
   for keyword in ["allOf", "anyOf", "oneOf"] {
@@ -109,7 +109,18 @@ fn enormous_schemas() {
   check_refused("endless recursion", `{"$ref": "#"}`, recursive_refs: 1 << 40)
 }
 
+// The keywords are reached over and over. Those before them make their object too large to be
+// searched without hashing.
+fn reaching(keywords: Str) -> Text {
+  chain(31, doubling, "\{{repeated(20, `"x%": 1`)}, {keywords}}")
+}
+
+fn long_parts() {
+  check_refused("a long unknown keyword", reaching("\"{"x".repeat(4_000_000)}\": 1"))
+}
+
 fn main() {
   ordinary_schemas()
   enormous_schemas()
+  long_parts()
 }

@@ -117,6 +117,35 @@ fn reaching(keywords: Str) -> Text {
 
 fn long_parts() {
   check_refused("a long unknown keyword", reaching("\"{"x".repeat(4_000_000)}\": 1"))
+
+  // Each place where a text or a number can stand, whether it's read, is a gap or is ignored.
+  digits = "1".repeat(4_000_000)
+  places = [
+    `"title": "LONG"`,
+    `"x": {"LONG": 1}`,
+    `"$defs": {"LONG": true}`,
+    `"LONG": {"type": "null"}`,
+    `"pattern": "LONG"`,
+    `"minLength": LONG`,
+    `"patternProperties": {"LONG": true}`,
+    `"const": "LONG"`,
+    `"const": LONG`,
+    `"const": 1eLONG`,
+    `"const": ["LONG"]`,
+    `"enum": [1, "LONG"]`,
+    `"enum": [["LONG"]]`,
+    `"required": ["LONG"]`,
+    `"properties": {"LONG": true}`,
+    `"$id": "LONG"`,
+    `"$id": "LONG/", "$ref": "a"`,
+    `"$ref": "LONG"`,
+    `"$ref": "#LONG"`,
+    `"LONG": true, "$ref": "#/$defs/d30/LONG"`,
+  ]
+
+  for place in places {
+    check_refused(place, reaching(place.replace("LONG", digits)))
+  }
 }
 
 fn main() {

@@ -47,7 +47,12 @@ pub fn Draft.lacks(self, keyword: Str) -> Bool {
 // A keyword that only acts through another, such as `then`, `additionalItems` or `minContains`, is
 // part of that one's gap.
 pub fn Draft.has_gap(self, keywords: Map<Text, Value>, keyword: Str) -> Bool {
-  value = keywords.get(keyword) else return false
+  keywords.get(keyword) is some(value) and @is_gap(keyword, value, keywords)
+}
+
+// The same for a keyword whose value is at hand. An unknown keyword's length isn't paid for each
+// time that it's reached, so this mustn't hash it.
+pub fn Draft.is_gap(self, keyword: Str, value: Value, keywords: Map<Text, Value>) -> Bool {
   if @lacks(keyword) { return false }
 
   is_empty = value is :record(members) and members.is_empty()

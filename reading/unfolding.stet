@@ -47,7 +47,7 @@ fn Reader.subschema(edit self, place: Place) -> Rule fails InvalidSchema {
     keyword = keywords.key_at(position)
     if draft.lacks(keyword) or (sees_only_ref and keyword != "$ref") { continue }
     if keyword is "type" | "required" | "enum" | "const" { @pay_for(outline.value(at)) }
-    if draft.has_gap(keywords, keyword) {
+    if draft.is_gap(keyword, outline.value(at), keywords) {
       parts.rest.push(:gap(at))
     } else {
       // allow(may-not-terminate): each call is paid for, and so is its depth.

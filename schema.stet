@@ -145,10 +145,14 @@ pub fn Schema.accepts(self, value: Value) -> Bool {
 
   match self {
     :anything => true
-    :one_of(options) => options.any(option => match (option, value) {
-      (:record(record), :record(members)) => record.accepts(members, is_alternative: true)
-      else => option.accepts(value)
-    })
+    :one_of(options) => match value {
+      :scalar(scalar) => @accepts_scalar(scalar)
+      :list(_) => options.any(option => option.accepts(value))
+      :record(members) => options.any(option => match option {
+        :record(record) => record.accepts(members, is_alternative: true)
+        else => option.accepts(value)
+      })
+    }
     :list(each) => value is :list(items) and items.all(item => each.accepts(item))
     :record(record) => value is :record(members) and record.accepts(members)
     :bool | :integer | :number | :text | :constant(_) =>

@@ -1,11 +1,7 @@
 # Notes
 
 ## Open questions about the spec
-- **What if a text's first 40 characters aren't enough to rule a version out?** That happens when the version allows a longer constant with the same start, such as a long URL that ends in `/v1` where my document's ends in `/v2`. Here rule 3 wins, and the text is cited whole against that version, however long it is. A start of more than 40 characters would often do instead.
-- **What is a document?** SPEC.md names no format. Here it's JSON, or anything that the caller turns into the same kinds of value.
-- **What is a record schema?** Here it's what the spec's three kinds of evidence can see: required and optional fields, types, constants, lists and alternatives. It has no ranges or patterns, and can't refer to itself. What a JSON Schema says beyond that is a gap.
-- **May a record have keys that its schema doesn't list?** Here it may not, unless the schema says so. Otherwise a key's presence could never count against the releases from before it was added.
-- **When can't versions be told apart?** It could mean that no document separates them, or that some document fits both. Both are reported, separately.
+- **How deeply may a tag be hidden, for rule 9?** Here it may be under any number of required records, but inside at most two more unions, counting a nullable record as one. Looking further would slow down every deep document.
 
 ## Rules that must always hold
 1. A version that my document satisfies is never eliminated, whatever its gaps, and when several fit, I get them all.
@@ -14,10 +10,12 @@
 4. Leaving out an optional field is never held against a version that allows it. A field is only called missing if the version has a document with that field which matches all the other observations.
 5. Versions are called indistinguishable exactly when no document tells them apart. So versions with gaps aren't compared, unless I ask for their gaps to be waived. A version without gaps is never left out of the groups or the overlaps, and none is when I waive gaps.
 6. The tree stays short: a document never meets more probes than there are versions, less one.
-7. A JSON Schema that's beyond the one limit on size is refused within seconds, without a crash. An ordinary one that expands to 100,000 fields is inside it.
+7. A JSON Schema that's beyond the one limit on size is refused within seconds, without a crash, whatever in it is long. An ordinary one that expands to 100,000 fields is inside it.
 8. What's cited as a text's start really is its start, and never ends inside a character. Citing a start never changes which versions fit, may fit or are eliminated.
+9. Where required constants tell a schema's records apart, the order of a document's keys or a schema's properties never turns seconds into minutes.
 
 ## Other rules
+- A document is JSON, or anything that the caller turns into the same kinds of value.
 - Numbers are compared by their exact values. So 1.0 and 1e2 are integers, and 3.0 matches the constant 3.
 - An optional field may be left out, but may be null only if its schema says so.
 - A JSON object that repeats a key is refused, and so is JSON that's nested more than 10,000 levels deep, is 1 GiB or more, or isn't UTF-8.
@@ -27,7 +25,8 @@
 - A record can't list a field twice.
 - `fits`, the groups and the overlaps keep the order in which the releases were given.
 - A version is eliminated for one reason, and not for all that's wrong with the document. Versions with the same observations, in the same order and at the same stage, share an entry.
-- A text of more than 40 code points is cited by its first 40, unless rule 3 needs it whole. A start says that the text goes on, so it rules out a constant of just those 40.
+- A record with a wrong tag is faulted for that, wherever it comes among the record's keys.
+- A text of more than 40 code points is cited by its first 40, unless rule 3 needs it whole. Then it's cited whole however long it is, even if a longer start would do. A start says that the text goes on, so it rules out a constant of just those 40.
 - A version's reason is chosen first, and its texts are then shortened in order. So a text may stay whole although the document has another fault that's shorter to cite.
 - A probe looks at the first item of a list. It looks for the fields of a record's `others` under one key, the first that's named elsewhere. Validation looks at them all.
 - Validation cites a missing field only if the version would take everything that's present, in at least one of its alternatives.
@@ -40,6 +39,7 @@
 - Only what's read can be refused as malformed. An unused definition isn't checked, and nor is a gap's value.
 - `$schema` may start with http or https, and may end with `#`. In a subschema, it chooses the draft for that part.
 - Inside a subschema that has its own `$id`, a pointer starts from that subschema. A `$ref` whose address is an `$id` in the same text is followed. One to an anchor, such as `#name`, is a gap.
+- Under an unknown keyword, a subschema's `$id` and `$schema` are ignored, even if a `$ref` leads there. So are those beside a `$ref`, inside a schema of draft 4, 6 or 7. Neither is reported as a gap.
 - A `$ref` to something that isn't a schema is refused like one that leads nowhere.
 - Recursive references are counted in all on one way down. So if A and B refer to each other, reading goes A, B, A, B, and the next reference is a gap.
-- A `oneOf` that only overlaps where a recursion is cut off is reported, and is a gap only at that depth, as the `$ref` is. So a shallow document still fits.
+- A cut-off recursion allows anything once it's waived, so it can make a `oneOf`'s alternatives overlap. That `oneOf` is reported, and is a gap at each depth where they do. If that's only at the cut, a shallow document still fits. If it's at the top too, as when only the recursion's end tells the alternatives apart, even a shallow document only may fit.

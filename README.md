@@ -44,7 +44,7 @@ demo/main.stet is a longer example, which also prints the tree.
 ## Long texts
 An observation cites a text of more than 40 characters by its first 40, as in `$.image starts with "0123456789012345678901234567890123456789"`. A character is a Unicode code point, however the document escaped it. The observation's `found` is then `:text_start(start)`, which holds just those characters, and means that the text has more. A whole text is `:scalar(:text(text))`, and prints with `is`.
 
-A long text is still cited whole where its start wouldn't rule the version out. That only happens if the version has a constant of more than 40 characters with the same start, such as a long URL that only differs at its end. Keys, numbers, the printed tree and the overlaps' examples are always whole.
+A text is still cited whole, however long it is, where its first 40 characters wouldn't rule the version out. That only happens if the version has a constant of more than 40 characters with the same start, such as a long URL that only differs at its end. Keys, numbers, the printed tree and the overlaps' examples are always whole.
 
 ## Schemas
 | Write | For |
@@ -98,14 +98,18 @@ Anything else that limits documents is a *gap*. A release's `gaps` has each one'
 | fits | satisfies it even if every subschema with a gap among its own keywords allows nothing |
 | may fit | does neither |
 
+A gap counts for every value at its place, even one that it can't limit. So `null` only may fit `{"type": ["string", "null"], "maxLength": 5}`. A `oneOf` above a cut-off recursion can be a gap too, and leave even a shallow document at "may fit".
+
 `indistinguishable` and `overlaps` leave out the versions with gaps, unless you pass `waive_gaps: true`.
 
 `read_release` fails with an `InvalidSchema`, which says where and why: `:unreadable` JSON, an `:unknown_draft`, a `:malformed` keyword, a pointer that `:leads_nowhere`, or a schema that's `:too_large`.
 
 **The limit on size is 10,000,000 parts.** An ordinary field takes about 10 to 50 of them. The parts are:
 - each comma and opening bracket in the text, and each 16 bytes of it
-- each subschema, keyword, type, key and constant, every time that it's reached, copied or compared, and each gap's pointer. A long one counts once more for each 16 bytes. The keywords beside an `anyOf` or a `oneOf` are copied for each alternative. A `oneOf`'s alternatives are compared in pairs, unless they're constants or a constant under one required key tells them apart.
+- each subschema, keyword, type, key and constant, every time that it's reached, copied or compared, and each gap's pointer. A long key, constant, reference or pointer counts once more for each 16 bytes. An unknown keyword's length only counts as part of the text. The keywords beside an `anyOf` or a `oneOf` are copied for each alternative. A `oneOf`'s alternatives are compared in pairs, unless they're constants or a constant under one required key tells them apart.
 - the square of the depth, in subschemas and through references. So no schema is much over 3,000 levels deep.
+
+A small schema whose definitions all refer to each other can be too large, since every way through them is unfolded. Seven such definitions, in 2 KB, can be enough. A smaller `recursive_refs` may help, but with ten, even 0 may not.
 
 ## What's proved
 These hold for every schema and every document, whenever the call returns.
@@ -134,18 +138,24 @@ The rest hold for handwritten versions too. Here, a document *satisfies* a versi
 - Unfolding a JSON Schema is only tested, and a slip there could eliminate a version wrongly, or say that it fits. It covers the drafts, which keywords are gaps and what depends on them, references, and the refusals. reading/model.tests compares detection with a plain validator on random schemas.
 - It's only tested that `gaps` lists every gap, with the right pointer and in order.
 - The proofs would allow a reader that refused every text, called a `oneOf` a gap needlessly, or said "may fit" of a version with gaps where it should say "fits". Only tests rule those out. test/schema_size.stet tries the limit on size from both sides.
-- The proofs don't show that a call returns. That, and how soon, are only tested: on random schemas, and by growth.tests and test/real_size.stet on large, deep and awkward inputs. A record of about four billion fields is refused by a panic, since the proofs need room to build a document for it.
+- The proofs don't show that a call returns. That, and how soon, are only tested: on random schemas, and by growth.tests, order.tests, test/in_seconds.stet and test/real_size.stet on large, deep and awkward inputs. A record of about four billion fields is refused by a panic, since the proofs need room to build a document for it.
 - They don't say that the tree is any good. Its choice of probes, the limit on their number, and that each drops the versions it should are only tested. A bad tree can't change `fits`.
-- It's only tested that an elimination cites no value that it could do without, and that it blames what's present before what's missing.
+- It's only tested that an elimination cites no value that it could do without, and that it blames a wrong tag first, and what's present before what's missing.
 - These are only tested too: that versions with the same observations share an elimination, its `stage`, the order of the groups and of their versions, `exact_int`, and all printing.
 
 A program that imports the package proves some of these claims again, which takes about a minute the first time. After changing a proof, run slow/imported.sh to see that this still passes. test/imported.sh runs both examples above, and checks what they print.
 
 ## Speed
-A detector holds each schema twice, as given and without the records that no document can satisfy, and a third time if it has gaps. The tree is built greedily, so it's short but not always the shortest. For 50 releases of 100 to 250 fields, building a detector took 0.03 s, and `indistinguishable` and `overlaps` took under 0.2 s each. For 200 releases of up to 800 fields, building took 0.3 s, and those two took 2 to 7 s. A 42 MB document took 1 s to read, and 0.3 s to detect among three versions.
+A detector holds each schema twice, as given and without the records that no document can satisfy, and a third time if it has gaps. The tree is built greedily, so it's short but not always the shortest. For 50 releases of 100 to 250 fields, building a detector took 0.03 s, and `indistinguishable` and `overlaps` took under 0.2 s each. For 200 releases of up to 800 fields, building took 0.3 s, and those two took 2 to 7 s. A 42 MB document took 1 s to read, and 0.3 s to detect among three versions. A document can take about 45 times its size in memory, as a long list of zeros does.
 
-`indistinguishable` and `overlaps` compare every pair of versions. They can take exponential time if one document can fit many of a schema's alternative records, as when no required key or constant tells them apart. They stay quick where a release keeps such records, reorders them, or adds or relaxes their fields. But where one was split in two, beside 18 such records, each call took 12 s, and every further record doubled that. Building a detector and detecting never do that search.
+A *tag* is a constant or an enum under a required key, which may be inside other required records. A union's records are told apart by their tags before the rest is looked at, so the order of a document's keys, or of a schema's properties, makes little difference. The exception is a tag that's inside more than two further unions. A nullable record counts as one, and so does a JSON Schema without a `type`.
 
-Building takes time that's quadratic in a schema's depth, and in the number of constants at one place: 1 s for 1,000 levels, and 0.4 s for 8,000 constants. Explaining a record that lacks a different field for each of many alternatives is cubic in their number: 0.3 s a version for 400 of them, and 4 s for 1,000.
+`indistinguishable` and `overlaps` compare every pair of versions. They're quick where tags under the same few keys tell all of a union's records apart. Comparing two enums with their 200 pairs took under 0.01 s, and with their 10,000 pairs, 2.5 s.
+
+They can take exponential time where no such tags tell the records apart, as when one document can fit many of them, or each is told by different keys. Even then they stay quick where a release keeps such records, reorders them, or adds or relaxes their fields. It's slow when one release's record is only covered by several of the other's together. Where one was split in four by two of its keys, beside 18 records whose fields were all optional, each call took 10 s, and every further record about doubled that. Building a detector and detecting never do that search.
+
+Large enums slow down building, detecting and comparing, for each field that has one. Building takes time that's quadratic in the number of constants at one place: 0.5 s for 8,000 of them, and 12 s for 40,000. For 20 releases that each had 10 enums of 8,000, building took about 40 s, and `overlaps` 7 s. Detecting 200,000 such values among three versions took 5 s.
+
+Building is quadratic in a schema's depth too, and took 1 s for 1,000 levels. Explaining a fault takes time by its depth times the document's size. At 1,000 levels, that was under 1 s and 60 MB for a document of 25 KB, and 3 s for one of 1 MB. Each observation holds its whole path, so citing a tag at every level takes memory by the square of the depth. Explaining a record that lacks a different field for each of many alternatives is cubic in their number: 0.1 s a version for 400 of them, and 1 s for 1,000.
 
 Reading a JSON Schema that expands to 100,000 fields took 0.1 to 0.6 s, and building a detector from two of them mostly took 0.1 to 4 s. But building goes by the number of alternatives times the number of different keys in them, and took 21 s for a `oneOf` of 1,000 records that each had 100 keys of their own. Refusing a schema as too large mostly took under 1 s, and at worst 4 s or 0.7 GB.

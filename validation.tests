@@ -26,6 +26,12 @@ test "a square with a bad side isn't blamed for having no radius" {
   expect explained(shape, `{"kind": "star"}`) == `$.kind is "star"`
 }
 
+test "a wrong tag is cited before any other fault, wherever it comes" {
+  circle = record([required("radius", :number), required("kind", exact_text("circle"))])
+  source = each(`{"radius": "x", "kind": "star"}`, `{"kind": "star", "radius": "x"}`)
+  expect explained(circle, source) == `$.kind is "star"`
+}
+
 fn with_all_optional(schema: Schema) -> Schema {
   match schema {
     :list(each) => list_of(with_all_optional(each))

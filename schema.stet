@@ -324,8 +324,6 @@ fn Record.is_plainly_within(self, other: Record) -> Bool {
   }
 
   for key, _ in @fields {
-    invariant every done, _ in @fields { _rest.has(done) or is_subset_at(done, self, other) }
-
     if not @is_plainly_within_at(key, other) { return false }
   }
 

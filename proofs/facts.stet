@@ -19,7 +19,6 @@ proof fn inside_counts(step: Step, observations: [Observation], path: [Step], fo
 
   if observations.last() is some(last) {
     inside_counts(step, observations[..observations.size - 1], path, found)
-    prove (last.path == [step] + path) == (last.path.first() == step and last.path[1..] == path)
   }
 }
 
@@ -49,9 +48,7 @@ pub proof fn parts_mirror(facts: Facts, observations: [Observation], step: Step)
     prove every fact: Fact {
       part.count(fact) == times_observed(fact.path, fact.found, inside(step, observations))
     } by {
-      outer = Fact { path: [step] + fact.path, found: fact.found }
       inside_counts(step, observations, fact.path, fact.found)
-      prove facts.count(outer) == part.count(fact)
     }
   }
 }

@@ -165,6 +165,7 @@ proof fn a_part_decides(facts: Facts, step: Step, part: Facts, schema: Schema) {
       leave_room(observations, schema, step)
     }
   } by {
+    // This is what the next lemma requires.
     parts_mirror(facts, observations, step)
     missing_or_entered(step, part, observations)
   }
@@ -185,7 +186,6 @@ proof fn room_leaves_a_document(facts: Facts, schema: Schema) {
     }
   } by {
     top_is_mirrored(facts, observations)
-    prove every step, _ in facts.parts { leave_room(observations, schema, step) }
     a_document_is_left(observations, facts.parts.keys(), schema, document)
   }
 }

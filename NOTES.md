@@ -1,8 +1,5 @@
 # Notes
 
-## Open questions about the spec
-- **How deeply may a tag be hidden, for rule 9?** Here it may be under any number of required records, but inside at most two more unions, counting a nullable record as one. Looking further would slow down every deep document.
-
 ## Rules that must always hold
 1. A version that my document satisfies is never eliminated, whatever its gaps, and when several fit, I get them all.
 2. Every version that I'm told fits really does, down to the last field of its whole JSON Schema. A version without gaps never merely may fit.
@@ -12,7 +9,7 @@
 6. The tree stays short: a document never meets more probes than there are versions, less one.
 7. A JSON Schema that's beyond the one limit on size is refused within seconds, without a crash, whatever in it is long. An ordinary one that expands to 100,000 fields is inside it.
 8. What's cited as a text's start really is its start, and never ends inside a character. Citing a start never changes which versions fit, may fit or are eliminated.
-9. Where required constants tell a schema's records apart, the order of a document's keys or a schema's properties never turns seconds into minutes.
+9. Where required constants tell a schema's records apart, the order of a document's keys or a schema's properties never turns seconds into minutes. A tag is looked for inside at most two further unions, so this doesn't cover one that's hidden deeper.
 
 ## Other rules
 - A document is JSON, or anything that the caller turns into the same kinds of value.

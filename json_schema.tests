@@ -227,3 +227,87 @@ test "JSON that would be refused as a document is refused, with its place" {
   ) fails :unreadable(_)
   expect refusal_of(`{"default":` + "[".repeat(9_999) + "]".repeat(9_999) + "}") == "read"
 }
+
+test "a gap counts for every value at its place, even one that it can't limit" {
+  detector = Detector.of_releases([
+    ("1", read_release(`{"type":["string","null"],"maxLength":5}`)),
+    ("2", read_release(`{"anyOf":[{"type":"string","maxLength":5},{"type":"null"}]}`)),
+  ])
+
+  expect "{detector.detect_json("null")}" == "fits 2; may fit 1"
+}
+
+fn printed(release: Release, document: Str) -> Text {
+  "{Detector.of_releases([("1", release)]).detect_json(document)}"
+}
+
+test "an $id under an unknown keyword is ignored, even if a reference leads there" {
+  release = read_release(
+    `{"$ref":"#/components/a","$defs":{"x":{"type":"string"}},"components":{"a":{`
+      + `"$id":"http://x/inner","properties":{"p":{"$ref":"#/$defs/x"}},`
+      + `"$defs":{"x":{"type":"integer"}}}}}`
+  )
+
+  expect release.gaps.is_empty()
+  expect printed(release, `{"p":"a"}`) == "fits 1"
+  expect printed(release, `{"p":1}`) == "fits no version\n  not 1: $.p is 1"
+}
+
+test "a $schema beside a $ref is ignored in draft 7" {
+  release = read_release(
+    in_draft(
+      draft_7,
+      `{"definitions":{"n":{"type":"number"}},"properties":{"p":{`
+        + `"$schema":"https://json-schema.org/draft/2020-12/schema",`
+        + `"$ref":"#/definitions/n","type":"integer"}}}`,
+    )
+  )
+
+  expect release.gaps.is_empty()
+  expect printed(release, `{"p":1.5}`) == "fits 1"
+  expect printed(release, `{"p":"a"}`) == "fits no version\n  not 1: $.p is \"a\""
+}
+
+test "a oneOf is a gap at the top if only its recursion's end tells its alternatives apart" {
+  chain = `"NAME":{"type":"object","required":["next"],`
+    + `"properties":{"next":{"anyOf":[{"const":"END"},{"$ref":"#/$defs/NAME"}]}}}`
+  chains = ["A", "B"].map(name => chain.replace("NAME", name).replace("END", name.lower_ascii()))
+  release = read_release(
+    `{"oneOf":[{"$ref":"#/$defs/A"},{"$ref":"#/$defs/B"}],"$defs":{` + chains.join(",") + "}}"
+  )
+
+  expect release.gaps.has("/oneOf")
+  expect printed(release, `{"next":"a"}`) == "may fit 1"
+  expect printed(release, `{"next":"c"}`) == "fits no version\n  not 1: $.next is \"c\""
+}
+
+test "seven definitions that all refer to each other are only read if no recursion is followed" {
+  names = List.filled_by(7, n => "t{n}")
+  any_node = `"anyOf":[` + names.map(name => "\{\"$ref\":\"#/$defs/{name}\"}").join(",") + "]"
+  node = `"NAME":{"type":"object","required":["type"],"properties":{"type":{"const":"NAME"},`
+    + `"children":{"type":"array","items":{`
+    + any_node
+    + "}}}}"
+  source = "\{{any_node},\"$defs\":\{{names.map(name => node.replace("NAME", name)).join(",")}}}"
+  expect read_release(source) fails :too_large
+
+  release = read_release(source, recursive_refs: 0)
+  expect printed(release, `{"type":"t0","children":[{"type":"t1"}]}`) == "fits 1"
+}
+
+test "a tag inside three schemas without a type gives the same answers in either order of keys" {
+  hidden = `{"properties":{"k":`.repeat(3) + `{"const":"TAG"}` + `},"required":["k"]}`.repeat(3)
+  option = `{"type":"object","properties":{"data":{"type":"DATA"},"head":`
+    + hidden
+    + `},"required":["data","head"]}`
+  first = option.replace("DATA", "integer").replace("TAG", "a")
+  second = option.replace("DATA", "string").replace("TAG", "b")
+  release = read_release("\{\"anyOf\":[{first},{second}]}")
+
+  document =
+    each(`{"data":DATA,"head":{"k":{"k":{"k":"b"}}}}`, `{"head":{"k":{"k":{"k":"b"}}},"data":DATA}`)
+
+  expect printed(release, document.replace("DATA", `"x"`)) == "fits 1"
+  expect printed(release, document.replace("DATA", "1"))
+    == "fits no version\n  not 1: $.head.k.k.k is \"b\" and $.data is 1"
+}

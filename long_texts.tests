@@ -127,3 +127,15 @@ test "a constant doesn't keep a text whole if another observation rules its alte
   detection = Detector([("1", either)]).detect_json("\{\"a\":\"{forty}y\",\"b\":1}")
   expect "{detection.eliminations[0]}" == "not 1: $.a starts with \"{forty}\" and $.b is 1"
 }
+
+test "a wrong tag is the reason and stays whole, although a shorter fault comes first" {
+  release = read_release(
+    `{"type":"object","properties":{"url":{"const":"`
+      + forty
+      + `x"},"n":{"type":"integer"}},"required":["url","n"]}`
+  )
+
+  detection =
+    Detector.of_releases([("1", release)]).detect_json("\{\"n\":1.5,\"url\":\"{forty}y\"}")
+  expect "{detection}" == "fits no version\n  not 1: $.url is \"{forty}y\""
+}

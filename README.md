@@ -137,8 +137,8 @@ The rest hold for handwritten versions too. Here, a document *satisfies* a versi
 - The proofs start from a `Value`. Reading JSON into one, and deciding which numbers are equal or are integers, are only tested, against the JSON library and against many spellings of each number.
 - Unfolding a JSON Schema is only tested, and a slip there could eliminate a version wrongly, or say that it fits. It covers the drafts, which keywords are gaps and what depends on them, references, and the refusals. reading/model.tests compares detection with a plain validator on random schemas.
 - It's only tested that `gaps` lists every gap, with the right pointer and in order.
-- The proofs would allow a reader that refused every text, called a `oneOf` a gap needlessly, or said "may fit" of a version with gaps where it should say "fits". Only tests rule those out. test/schema_size.stet tries the limit on size from both sides.
-- The proofs don't show that a call returns. That, and how soon, are only tested: on random schemas, and by the tests in speed/, test/in_seconds.stet and test/real_size.stet on large, deep and awkward inputs. A record of about four billion fields is refused by a panic, since the proofs need room to build a document for it.
+- The proofs would allow a reader that refused every text, called a `oneOf` a gap needlessly, or said "may fit" of a version with gaps where it should say "fits". Only tests rule those out. test/reading.stet tries the limit on size from both sides.
+- The proofs don't show that a call returns. That, and how soon, are only tested: on random schemas, and by the tests in speed/ and the scripts in test/ on large, deep and awkward inputs. A record of about four billion fields is refused by a panic, since the proofs need room to build a document for it.
 - They don't say that the tree is any good. Its choice of probes, the limit on their number, and that each drops the versions it should are only tested. A bad tree can't change `fits`.
 - It's only tested that an elimination cites no value that it could do without, and that it blames a wrong tag first, and what's present before what's missing.
 - These are only tested too: that versions with the same observations share an elimination, its `stage`, the order of the groups and of their versions, `exact_int`, and all printing.

@@ -4,7 +4,7 @@ import random
 import ../samples { tall_schema }
 import ../schema { Schema, optional, record }
 import ../vintage { Detector }
-import ./shapes { Nesting, nested }
+import ../test/helpers/shapes { Nesting, nested }
 
 // Ten fields are named at one level, and every other level is a map, whose keys may be anything.
 fn named_at(level: Int, levels: Int) -> Schema {

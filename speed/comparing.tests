@@ -5,7 +5,7 @@ import ../samples { random_schema }
 import ../schema { Field, Schema, exact_int, list_of, nullable, optional, record, required }
 import ../search { example }
 import ../vintage { Detector }
-import ./shapes { Nesting, nested }
+import ../test/helpers/shapes { Nesting, nested }
 import ./tagged { Tagging, plain_nestings, sixteen, unions }
 
 fn events(count: Size) -> Schema {

@@ -4,7 +4,7 @@
 import ../document { Value, parse_json }
 import ../schema { Schema, exact_text, list_of, nullable, record, required }
 import ../vintage { Detector }
-import ./shapes { nested }
+import ../test/helpers/shapes { nested }
 import ./tagged { Tagging, plain_nestings, sixteen, unions }
 
 test "what a tagged record holds isn't validated once for each alternative" {

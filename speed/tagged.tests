@@ -2,7 +2,7 @@
 
 import ../document { Value, parse_json }
 import ../schema { Schema, exact_int, exact_text, nullable, record, required }
-import ./shapes { Nesting, nested }
+import ../test/helpers/shapes { Nesting, nested }
 
 // How a record says which of a union's alternatives it is.
 pub type Tagging = constant | enum | in_a_record | in_a_nullable_record | in_a_union

@@ -1,7 +1,7 @@
-// Deep schemas, for the tests in this folder and the scripts in test/.
+// Deep schemas, for the scripts and for the tests in speed/.
 
-import ../document { Value }
-import ../schema { Field, Schema, list_of, nullable, optional, record, required }
+import ../../document { Value }
+import ../../schema { Field, Schema, list_of, nullable, optional, record, required }
 
 // How one level of a schema holds the next.
 pub type Nesting = list | required | optional | map | nullable | alternative

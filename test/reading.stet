@@ -2,21 +2,14 @@
 // soon, whatever makes them so.
 import vintage { Detector }
 import vintage/json_schema { read_release }
+import ./helpers/sources { braced, constant, numbered, object, string }
+import ./helpers/timing { check }
 
-const string = `{"type": "string"}`
 const doubling = `{"properties": {"a": NEXT, "b": NEXT}}`
 
 // Writes `template` once for each number up to `count`, with that number in place of `mark`.
 fn repeated(count: Size, template: Str, mark: Str = "%") -> Text {
   List.filled_by(count, n => template.replace(mark, "{n}")).join(", ")
-}
-
-fn object(count: Size, field: Str, key: Str = `"k%"`) -> Text {
-  `{"type": "object", "properties": {`
-    + repeated(count, "{key}: {field}")
-    + `}, "required": [`
-    + repeated(count, key)
-    + "]}"
 }
 
 // Refers to the first of `count` definitions. Each but the last is `link`, where NEXT is the next.
@@ -46,35 +39,35 @@ fn check_read(what: Str, source: Str, gap_count: Size = 0) {
 }
 
 fn check_refused(what: Str, source: Str, recursive_refs: Size = 2) {
-  start = Clock.monotonic()
-  _ = read_release(source, recursive_refs) catch :too_large {
-    if Clock.monotonic() - start > 10s { panic("{what} took too long to refuse") }
-    return
-  }
-
-  panic("{what} wasn't refused")
+  check(what, () => {
+    _ = read_release(source, recursive_refs) catch :too_large { return true }
+    false
+  })
 }
 
 fn ordinary_schemas() {
   described = `{"type": ["string", "null"], "maxLength": 80, "description": "`
     + "and so on, ".repeat(10)
     + `"}`
-  check_read("one object", object(100_000, described), gap_count: 100_000)
-  check_read("shared definitions", chain(6, object(10, "NEXT"), `{"enum": [1, 2, 3, 4, 5]}`))
+  check_read("one object", object(numbered(100_000, described)), gap_count: 100_000)
+  check_read(
+    "shared definitions",
+    chain(6, object(numbered(10, "NEXT")), `{"enum": [1, 2, 3, 4, 5]}`),
+  )
 
-  halves = [`"a"`, `"b"`].map(key => object(1, "NEXT", key)).join(", ")
+  halves = ["a", "b"].map(key => object([(key, "NEXT")])).join(", ")
   check_read("an allOf at each level", chain(17, `{"allOf": [` + halves + "]}"))
   check_read(
     "a oneOf at each level",
-    chain(17, `{"oneOf": [{"type": "null"}, ` + object(2, "NEXT") + "]}"),
+    chain(17, `{"oneOf": [{"type": "null"}, ` + object(numbered(2, "NEXT")) + "]}"),
   )
-  check_read("a long allOf", combined("allOf", 1_000, object(100, string, `"k@_%"`)))
+  check_read("a long allOf", combined("allOf", 1_000, object(numbered(100, string, prefix: "k@_"))))
 
-  tag = object(1, `{"const": @}`, `"kind"`)
-  for header in [tag, object(1, tag, `"header"`)] {
+  tag = object([("kind", `{"const": @}`)])
+  for header in [tag, object([("header", tag)])] {
     check_read(
       "a long oneOf",
-      combined("oneOf", 1_000, `{"allOf": [` + object(100, string) + ", {header}]}"),
+      combined("oneOf", 1_000, `{"allOf": [` + object(numbered(100, string)) + ", {header}]}"),
     )
   }
 
@@ -83,7 +76,7 @@ fn ordinary_schemas() {
 
 fn enormous_schemas() {
   check_refused("doubling properties", chain(40, doubling))
-  check_refused("wide objects", chain(5, object(1_000, "NEXT")))
+  check_refused("wide objects", chain(5, object(numbered(1_000, "NEXT"))))
   for keyword in ["allOf", "anyOf", "oneOf"] {
     check_refused("a doubling {keyword}", chain(40, combined(keyword, 2, "NEXT")))
   }
@@ -94,13 +87,12 @@ fn enormous_schemas() {
   closed = `{"type": "object", "properties": {"k@": true}, "required": ["k@"], "additionalProperties": false}`
   check_refused("untagged alternatives", combined("oneOf", 50_000, closed))
 
-  long = "\"{"x".repeat(1_000_000)}\""
-  check_refused("a long constant", chain(16, doubling, `{"const": ` + long + "}"))
-  check_refused("a long key", chain(16, doubling, object(1, string, long)))
-  check_refused(
-    "long pointers to gaps",
-    `{"properties": {` + "{long}: {object(100_000, `{"minimum": 1}`)}}}",
-  )
+  long = "x".repeat(1_000_000)
+  check_refused("a long constant", chain(16, doubling, constant(long)))
+  check_refused("a long key", chain(16, doubling, object([(long, string)])))
+  check_refused("long pointers to gaps", braced([
+    ("properties", braced([(long, object(numbered(100_000, `{"minimum": 1}`)))])),
+  ]))
   check_refused("unknown keywords", chain(16, doubling, "\{{repeated(100_000, `"x%": 0`)}}"))
   check_refused("a long text", `{"default": [` + "0,".repeat(20_000_000) + "0]}")
 

@@ -5,7 +5,7 @@
 
 import ./observation { Step, is_required }
 import ./schema { Field, Record, Schema, has_a_document, have_same_documents, list_of, nothing }
-import ./search { example }
+import ./searching/search { example }
 
 // This is as many keys as a Map can hold. It matters to the proofs that build a document.
 pub const most_keys = (1 << 32) - 1

@@ -4,7 +4,7 @@ pub module
 
 import json
 import ./document { Number, Scalar, Value }
-import ./tags { have_different_tags, wrong_tag }
+import ./tags { wrong_tag }
 
 pub type Schema =
   | anything
@@ -269,111 +269,4 @@ pub spec fn have_same_documents(a: Schema, b: Schema) -> Bool {
 
 internal spec fn are_apart(a: Schema, b: Schema) -> Bool {
   every value: Value { not (satisfies(value, a) and satisfies(value, b)) }
-}
-
-internal spec fn is_subset(a: Schema, b: Schema) -> Bool {
-  every value: Value { satisfies(value, b) or not satisfies(value, a) }
-}
-
-// Whether each part of this schema is allowed by the same part of the other, or by one alternative
-// there. That's quick to see, but misses what it takes several alternatives to allow.
-//
-// The other's alternatives are tried from `position` on, since most keep their places.
-internal fn Schema.is_plainly_within(self, other: Schema, position: Size = 0) -> Bool {
-  claim if result { is_subset(self, other) }
-
-  match (self, other) {
-    (_, :anything) | (:bool, :bool) | (:text, :text) => true
-    (:integer, :integer) | (:integer | :number, :number) => true
-    (:one_of(options), _) => {
-      for index, option in options {
-        if not option.is_plainly_within(other, index) { return false }
-      }
-
-      true
-    }
-    (_, :one_of(options)) => {
-      start = min(position, options.size)
-      options[start..].any(option => @is_plainly_within_option(option, position))
-        or options[..start].any(option => @is_plainly_within_option(option, position))
-    }
-    (:constant(scalar), _) => other.accepts_scalar(scalar)
-    (:list(a), :list(b)) => a.is_plainly_within(b)
-    (:record(a), :record(b)) => {
-      if not a.is_plainly_within(b) { return false }
-
-      // A program that imports this package needs this step for its own proof.
-      prove every value: Value { satisfies(value, other) or not satisfies(value, self) }
-
-      true
-    }
-    else => false
-  }
-}
-
-fn Schema.is_plainly_within_option(self, option: Schema, position: Size) -> Bool {
-  claim if result { is_subset(self, option) }
-
-  if option is :record(_) and have_different_tags(self, option) { return false }
-  @is_plainly_within(option, position)
-}
-
-fn Record.is_plainly_within(self, other: Record) -> Bool {
-  claim if result {
-    every key: Text { is_subset_at(key, self, other) }
-  }
-
-  for key, _ in @fields {
-    if not @is_plainly_within_at(key, other) { return false }
-  }
-
-  @is_plainly_within_unlisted(other)
-}
-
-// Returns the key at which this record isn't plainly within the other, if there's just one.
-internal fn Record.only_difference(self, other: Record) -> Text? {
-  claim if result is some(only) {
-    every key: Text { key == only or is_subset_at(key, self, other) }
-  }
-
-  var only: Text? = none
-  for key, _ in @fields {
-    invariant every done, _ in @fields {
-      _rest.has(done) or only == done or is_subset_at(done, self, other)
-    }
-
-    if @is_plainly_within_at(key, other) { continue }
-    if only is not none { return none }
-    only = key
-  }
-
-  if @is_plainly_within_unlisted(other) { only } else { none }
-}
-
-// The same as `is_plainly_within`, for the keys that this record doesn't list.
-fn Record.is_plainly_within_unlisted(self, other: Record) -> Bool {
-  claim if result {
-    every key: Text { @fields.has(key) or is_subset_at(key, self, other) }
-  }
-
-  for key, _ in other.fields {
-    invariant every done, _ in other.fields {
-      _rest.has(done) or @fields.has(done) or is_subset_at(done, self, other)
-    }
-
-    if not @fields.has(key) and not @is_plainly_within_at(key, other) { return false }
-  }
-
-  @others.is_plainly_within(other.others)
-}
-
-fn Record.is_plainly_within_at(self, key: Text, other: Record) -> Bool {
-  claim if result { is_subset_at(key, self, other) }
-
-  (@requires(key) or not other.requires(key))
-    and @schema_of(key).is_plainly_within(other.schema_of(key))
-}
-
-internal spec fn is_subset_at(key: Text, a: Record, b: Record) -> Bool {
-  (a.requires(key) or not b.requires(key)) and is_subset(a.schema_of(key), b.schema_of(key))
 }

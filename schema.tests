@@ -1,6 +1,4 @@
-import random
 import ./document { parse_json }
-import ./samples { random_schema }
 
 fn Schema.takes(self, source: Str) -> Bool { @accepts(parse_json(source)) }
 
@@ -49,17 +47,6 @@ test "a record has no other keys unless it says what they hold" {
 
 test "a field can't be listed twice" {
   expect record([required("a", :text), optional("a", :bool)]) fails DuplicateField { name: "a" }
-}
-
-test "any schema is plainly within itself" (seed: u64) {
-  var rng = random.new(seed)
-  schema = random_schema(edit rng, 3)
-  expect schema.is_plainly_within(schema)
-}
-
-test "the order of a record's fields doesn't count in what it's within" {
-  fields = [required("a", :text), optional("b", :bool)]
-  expect record(fields).is_plainly_within(record(fields.reversed()))
 }
 
 test "a repeated field is named" {

@@ -4,7 +4,7 @@ import ./observation { Found }
 import ./pruning { prune }
 import ./samples { value_near }
 import ./schema { Field, list_of, nothing, optional, record, required }
-import ./search { example }
+import ./searching/search { example }
 import ./validation { explain }
 
 fn trimmed(schema: Schema, source: Str) -> Text {

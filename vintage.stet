@@ -21,7 +21,7 @@ import ./planning { plan }
 import ./pruning { is_pruning_of, prune }
 import ./release { Release, is_certain }
 import ./schema { Schema, has_a_document, have_same_documents, satisfies }
-import ./search { example }
+import ./searching/search { example }
 import ./tree { Tree, Turn, is_within }
 import ./trimming { lone_absence_is_decisive, shorten_texts, trim }
 import ./validation {

@@ -1,7 +1,7 @@
 import random
 import ../samples { random_schema }
 import ../schema { Field, exact_int, null, record, required }
-import ../search { example }
+import ../searching/search { example }
 
 fn disjoint(schemas: [Schema]) -> Bool {
   var budget = Budget(200_000)

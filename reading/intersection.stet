@@ -7,6 +7,7 @@ import ../document { Scalar, Value }
 import ../schema {
   Field, Record, Schema, is_right_at, list_of, nothing, satisfies, satisfies_any, satisfies_record,
 }
+import ../searching/shortcuts { is_plainly_within }
 import ./refusal { Budget, InvalidSchema }
 
 pub spec fn is_intersection(both: Schema, a: Schema, b: Schema) -> Bool {
@@ -188,7 +189,7 @@ fn Options.add(edit self, take schema: Schema) {
     :list(each) => @lists.push(:list(each))
     :record(record) => @records.push(:record(record))
     // With `push_unique`, a program that imports this package can't prove the claims.
-    other => if not @scalar_types.any(known => other.is_plainly_within(known)) {
+    other => if not @scalar_types.any(known => is_plainly_within(other, known)) {
       @scalar_types.push(other)
     }
   }

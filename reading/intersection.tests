@@ -1,7 +1,7 @@
 import random
 import ../samples { random_schema }
 import ../schema { exact_int, optional, record, required }
-import ../search { example }
+import ../searching/search { example }
 
 fn both(a: Schema, b: Schema, parts: Int = 100_000) -> Schema {
   var budget = Budget(parts)

@@ -3,7 +3,7 @@
 import random
 import ../samples { random_schema }
 import ../schema { Field, Schema, exact_int, list_of, nullable, optional, record, required }
-import ../search { example }
+import ../searching/search { example }
 import ../vintage { Detector }
 import ../test/helpers/shapes { Nesting, nested }
 import ./tagged { Tagging, plain_nestings, sixteen, unions }

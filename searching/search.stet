@@ -3,13 +3,14 @@
 
 part proofs/search
 
-import ./document { Scalar, Value }
-import ./outcome { named_scalars, unnamed_scalars }
-import ./schema {
+import ../document { Scalar, Value }
+import ../outcome { named_scalars, unnamed_scalars }
+import ../schema {
   Record, Schema, alternatives, constants_in, is_among, is_right_at, records_go_by_keys, satisfies,
   satisfies_any, satisfies_record,
 }
-import ./tags { have_different_tags }
+import ../tags { have_different_tags }
+import ./shortcuts { is_plainly_within, only_difference }
 
 pub spec fn is_example(value: Value, fits: [Schema], misses: [Schema]) -> Bool {
   satisfies_all(value, fits) and not satisfies_any(value, misses)
@@ -47,7 +48,7 @@ fn is_plainly_hopeless(fits: [read Schema], misses: [read Schema]) -> Bool {
     every value: Value { not is_example(value, fits, misses) }
   }
 
-  misses.any(miss => fits.any(fit => fit.is_plainly_within(miss)))
+  misses.any(miss => fits.any(fit => is_plainly_within(fit, miss)))
 }
 
 // Leaves out the misses whose tags differ from a fit's, since any example breaks those anyway. A
@@ -340,7 +341,7 @@ fn forced_breaks(fits: [read Record], misses: [read Record]) -> MissesByKey {
   var forced = MissesByKey()
   if fits.is_empty() or misses.size == 1 { return forced }
   for position, miss in misses {
-    if fits[0].only_difference(miss) is some(key) and fits[0].requires(key) {
+    if only_difference(fits[0], miss) is some(key) and fits[0].requires(key) {
       forced.get_or_insert(key, []).push(position)
     }
   }

@@ -1,6 +1,6 @@
 import random
-import ./samples { random_record, random_schema, value_near }
-import ./schema { exact_int, exact_text, list_of, nothing, optional, record, required }
+import ../samples { random_record, random_schema, value_near }
+import ../schema { exact_int, exact_text, list_of, nothing, optional, record, required }
 
 fn found(fit: Schema, miss: Schema) -> Text {
   if example([fit], [miss]) is some(value) { "{value}" } else { "none" }

@@ -1,0 +1,115 @@
+// Compares two schemas part by part, where that's enough to spare a search. Each of these is right
+// when it says yes. When it says no, the search has to decide.
+
+import ../document { Value }
+import ../schema { Record, Schema, satisfies }
+import ../tags { have_different_tags }
+
+pub spec fn is_subset(a: Schema, b: Schema) -> Bool {
+  every value: Value { satisfies(value, b) or not satisfies(value, a) }
+}
+
+pub spec fn is_subset_at(key: Text, a: Record, b: Record) -> Bool {
+  (a.requires(key) or not b.requires(key)) and is_subset(a.schema_of(key), b.schema_of(key))
+}
+
+// Whether each part of `a` is allowed by the same part of `b`, or by one alternative there. That's
+// quick to see, but misses what it takes several alternatives to allow.
+//
+// The alternatives of `b` are tried from `position` on, since most keep their places.
+pub fn is_plainly_within(a: Schema, b: Schema, position: Size = 0) -> Bool {
+  claim if result { is_subset(a, b) }
+
+  match (a, b) {
+    (_, :anything) | (:bool, :bool) | (:text, :text) => true
+    (:integer, :integer) | (:integer | :number, :number) => true
+    (:one_of(options), _) => {
+      for index, option in options {
+        if not is_plainly_within(option, b, index) { return false }
+      }
+
+      true
+    }
+    (_, :one_of(options)) => {
+      start = min(position, options.size)
+      options[start..].any(option => is_within_option(a, option, position))
+        or options[..start].any(option => is_within_option(a, option, position))
+    }
+    (:constant(scalar), _) => b.accepts_scalar(scalar)
+    (:list(first), :list(second)) => is_plainly_within(first, second)
+    (:record(first), :record(second)) => {
+      if not is_within_from(0, first, second) { return false }
+
+      // A program that imports this package needs this step for its own proof.
+      prove every value: Value { satisfies(value, b) or not satisfies(value, a) }
+
+      true
+    }
+    else => false
+  }
+}
+
+fn is_within_option(schema: Schema, option: Schema, position: Size) -> Bool {
+  claim if result { is_subset(schema, option) }
+
+  if option is :record(_) and have_different_tags(schema, option) { return false }
+  is_plainly_within(schema, option, position)
+}
+
+// Returns the field of `a` at which it isn't plainly within `b`, if that's their only difference.
+pub fn only_difference(a: Record, b: Record) -> Text? {
+  claim if result is some(only) {
+    every key: Text { key == only or is_subset_at(key, a, b) }
+  }
+
+  position = try next_difference(0, a, b)
+  if is_within_from(position + 1, a, b) { a.fields.key_at(position) } else { none }
+}
+
+// Whether `a` is plainly within `b` at each key, apart from its fields before `start`.
+fn is_within_from(start: Size, a: Record, b: Record) -> Bool {
+  claim if result {
+    every key: Text {
+      (a.fields.position(key) is some(position) and position < start) or is_subset_at(key, a, b)
+    }
+  }
+
+  next_difference(start, a, b) is none and is_within_unlisted(a, b)
+}
+
+// Returns the position of the first field of `a`, from `start` on, that isn't plainly within `b`.
+fn next_difference(start: Size, a: Record, b: Record) -> Size? {
+  claim if result is some(position) { start <= position < a.fields.size }
+  claim every position in start..(result else a.fields.size) {
+    is_subset_at(a.fields.key_at(position), a, b)
+  }
+
+  for position in start..a.fields.size {
+    if not is_within_at(a.fields.key_at(position), a, b) { return position }
+  }
+
+  none
+}
+
+// Whether `a` is plainly within `b` at the keys that it doesn't list.
+fn is_within_unlisted(a: Record, b: Record) -> Bool {
+  claim if result {
+    every key: Text { a.fields.has(key) or is_subset_at(key, a, b) }
+  }
+
+  for key, _ in b.fields {
+    invariant every done, _ in b.fields {
+      _rest.has(done) or a.fields.has(done) or is_subset_at(done, a, b)
+    }
+
+    if not a.fields.has(key) and not is_within_at(key, a, b) { return false }
+  }
+
+  is_plainly_within(a.others, b.others)
+}
+
+fn is_within_at(key: Text, a: Record, b: Record) -> Bool {
+  claim if result { is_subset_at(key, a, b) }
+
+  (a.requires(key) or not b.requires(key)) and is_plainly_within(a.schema_of(key), b.schema_of(key))
+}

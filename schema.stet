@@ -4,7 +4,7 @@ pub module
 
 import json
 import ./document { Number, Scalar, Value }
-import ./tags { wrong_tag }
+import ./tags { has_wrong_tag }
 
 pub type Schema =
   | anything
@@ -143,38 +143,43 @@ internal proof fn records_go_by_keys(value: Value, schema: Schema) {
 pub fn Schema.accepts(self, value: Value) -> Bool {
   claim result == satisfies(value, self)
 
-  match self {
-    :anything => true
-    :one_of(options) => match value {
-      :scalar(scalar) => @accepts_scalar(scalar)
-      :list(_) => options.any(option => option.accepts(value))
-      :record(members) => options.any(option => match option {
-        :record(record) => record.accepts(members, is_alternative: true)
-        else => option.accepts(value)
-      })
-    }
-    :list(each) => value is :list(items) and items.all(item => each.accepts(item))
-    :record(record) => value is :record(members) and record.accepts(members)
-    :bool | :integer | :number | :text | :constant(_) =>
-      value is :scalar(scalar) and @accepts_scalar(scalar)
+  match (self, value) {
+    (:anything, _) => true
+    (_, :scalar(scalar)) => @accepts_scalar(scalar)
+    else => not @misses_a_field(value) and @accepts_contents(value)
   }
 }
 
-// Most of a union's alternatives are wrong for a value, so their tags are looked at first.
-internal fn Record.accepts(self, members: Map<Text, Value>, is_alternative: Bool = false) -> Bool {
-  claim result == satisfies_record(members, self)
+// Whether this is a record, and the value lacks one of its required fields.
+fn Schema.misses_a_field(self, value: Value) -> Bool {
+  self is :record(record)
+    and value is :record(members)
+    and record.first_missing(members) is not none
+}
 
-  if @first_missing(members) is some(key) {
-    prove not is_right_at(key, members, self)
-    return false
+// The rest of `accepts`, so that an alternative's tags can be looked at between the two. They come
+// second because a missing field is even quicker to see.
+fn Schema.accepts_contents(self, value: Value) -> Bool {
+  proved require value is not :scalar(_) and not @misses_a_field(value)
+  claim result == satisfies(value, self)
+
+  match (self, value) {
+    (:anything, _) => true
+    (:one_of(options), _) => options.any(option => {
+      not option.misses_a_field(value)
+        and not has_wrong_tag(option, value)
+        and option.accepts_contents(value)
+    })
+    (:list(each), :list(items)) => items.all(item => each.accepts(item))
+    (:record(record), :record(members)) => record.accepts_members(members)
+    else => false
   }
+}
 
-  if is_alternative and wrong_tag(self, members) is not none { return false }
-  for key, member in members {
-    if not @schema_of(key).accepts(member) { return false }
-  }
+internal fn Record.accepts_members(self, members: Map<Text, Value>) -> Bool {
+  claim result == every key, member in members { satisfies(member, @schema_of(key)) }
 
-  true
+  members.all((key, member) => @schema_of(key).accepts(member))
 }
 
 internal fn Schema.accepts_scalar(self, scalar: Scalar) -> Bool {

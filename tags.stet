@@ -1,16 +1,34 @@
-// Tells a union's records apart by their tags, before any work is done on the rest of them. A tag
-// is a constant or an enum in a field, which may be inside other required fields.
+// Finds a record's wrong tag, before any work is done on the rest of that record.
 //
-// These are shortcuts. If they find nothing, the caller has to look at the whole record.
+// A *tag* is a field that can show at a glance which record a value is meant to be. It's one of:
+// - a constant, whether or not it's required
+// - a required enum, or any other required union
+// - a required record
+// A record or a union is only checked for its type and for the tags that it holds in turn, so no
+// tag is looked for in a list, or under a key that isn't listed.
+//
+// Most of a union's alternatives are wrong for any one value. So whatever goes through a union
+// gives each alternative a quick look, and only gives it a full one if that found nothing:
+//
+//   against        quick look          full look
+//   a value        has_wrong_tag       Schema.accepts, has_present_fault
+//   observations   plainly_rule_out    rule_out
+//   a schema       are_plainly_apart   is_plainly_within, the search
 
 import ./document { Value }
-import ./schema { Field, Record, Schema, are_apart, satisfies }
+import ./schema { Field, Record, Schema, satisfies }
 
-// A record's fields are looked at in rounds, so that no cheap tag waits for a costly field.
-type Round = constants | short_enums | long_enums | types | short_unions | long_unions
+// A record's fields are looked at in these rounds, so that no cheap tag waits for a costly field,
+// however they're listed. The order also decides which of two wrong tags an explanation cites.
+pub type Round =
+  | constants    // Each takes one comparison.
+  | short_enums  // Each takes a comparison for each of its constants.
+  | long_enums
+  | types         // These aren't tags. They're cheap, but seldom what tells two records apart.
+  | short_unions  // These come last, since each alternative has rounds of its own.
+  | long_unions
 
-// Comparing two schemas' fields takes a search, so their plain types are worth a look too. A
-// value's types are checked as quickly by validation.
+// Only `are_plainly_apart` looks at plain types. Validation checks a value's types as quickly.
 const tag_rounds: List<Round> = Round.all.filter(round => round is not :types)
 
 // This is enough for a JSON Schema without a `type`, which is a union of all the types.
@@ -18,9 +36,10 @@ const short_size = 8
 
 // How many unions deep a tag is looked for. If that had no end, each level of a deep schema would
 // look at all of those below it.
-const nested_unions = 2
+pub const nested_unions = 2
 
-fn Round.looks_at(self, field: Field) -> Bool {
+// A required record is looked into in every round, for that round's fields.
+pub fn Round.looks_at(self, field: Field) -> Bool {
   match field.schema {
     :constant(_) => self is :constants
     :record(_) => field.is_required
@@ -31,7 +50,7 @@ fn Round.looks_at(self, field: Field) -> Bool {
 }
 
 // A wrong guess only costs time, so this goes by the first and last alternatives.
-fn round_for(options: [Schema]) -> Round {
+pub fn round_for(options: [Schema]) -> Round {
   is_enum = options.first() is some(:constant(_)) and options.last() is some(:constant(_))
   match (is_enum, options.size <= short_size) {
     (true, true) => :short_enums
@@ -102,45 +121,4 @@ fn has_forbidden_key(option: Schema, value: Value) -> Bool {
     and record.others is :one_of([])
     and value is :record(members)
     and members.any((key, _) => not record.fields.has(key))
-}
-
-// Whether one of the first schema's tags is enough to show that no value satisfies both.
-pub fn have_different_tags(a: Schema, b: Schema, unions: Size = nested_unions) -> Bool {
-  claim if result { are_apart(a, b) }
-
-  // allow(may-not-terminate): each call is on a part of a schema, or has one union less to enter.
-  Round.all.any(round => round.separates(a, b, unions))
-}
-
-fn Round.separates(self, a: Schema, b: Schema, unions: Size) -> Bool {
-  claim if result { are_apart(a, b) }
-
-  match (a, b) {
-    (:anything, _) | (_, :anything) => false
-    (:constant(scalar), other) | (other, :constant(scalar)) => not other.accepts_scalar(scalar)
-    (:record(first), :record(second)) => first.fields.any((key, field) => {
-      @looks_at(field)
-        and (field.is_required or second.requires(key))
-        and @separates(field.schema, second.schema_of(key), unions)
-    })
-    (:record(_), :one_of(options)) if self != round_for(options) => false
-    (:one_of(_), _) | (_, :one_of(_)) => differ_in_each_pair(a, b, unions)
-    (:bool, :bool) | (:text, :text) | (:list(_), :list(_)) => false
-    (:integer | :number, :integer | :number) => false
-    else => true
-  }
-}
-
-// Pairs each of one schema's alternatives with each of the other's.
-fn differ_in_each_pair(a: Schema, b: Schema, unions: Size) -> Bool {
-  claim if result { are_apart(a, b) }
-
-  match (a, b) {
-    (:constant(scalar), _) => not b.accepts_scalar(scalar)
-    // Otherwise a schema that has no documents would differ from itself.
-    (:one_of([]), _) => false
-    (:one_of(options), _) => options.all(option => differ_in_each_pair(option, b, unions))
-    (_, :one_of(options)) => options.all(option => differ_in_each_pair(a, option, unions))
-    else => unions > 0 and have_different_tags(a, b, unions - 1)
-  }
 }

@@ -30,13 +30,3 @@ test "a tag is only wrong if it's present" {
 test "no tag is looked for in a list" {
   expect wrong_key([required("a", nullable(list_of(exact_int(1))))], `{"a": [2]}`) is none
 }
-
-test "two records' tags only differ if one is required, and they share no constant" {
-  tagged = record([required("a", one_of_texts(["x", "y"]))])
-  expect have_different_tags(tagged, record([optional("a", one_of_texts(["v", "w"]))]))
-  expect not have_different_tags(tagged, record([required("a", one_of_texts(["y", "z"]))]))
-  expect not have_different_tags(
-    record([optional("a", exact_int(1))]),
-    record([optional("a", exact_int(2))]),
-  )
-}

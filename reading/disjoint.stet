@@ -1,14 +1,14 @@
 // Decides whether any value satisfies two of a list of schemas.
 //
 // The search could say, but its work can't be paid for from a budget, and it's too slow for each
-// pair of a thousand alternatives.
+// pair of a thousand alternatives. Its shortcuts can't be paid for either.
 
 import ../document { Scalar, Value }
 import ../schema { Record, Schema, are_apart, satisfies, satisfies_record }
 import ./refusal { Budget, InvalidSchema }
 
-// Most alternatives are constants, or have a constant under one key. That's their tag, and two with
-// different tags needn't be compared.
+// Most alternatives are constants, or have a constant under one required key. Those are filed in an
+// index by their constants, and two that share none needn't be compared.
 pub fn are_disjoint(schemas: [Schema], edit budget: Budget) -> Bool fails InvalidSchema {
   claim if succeeds and result {
     every j in 0..schemas.size {
@@ -16,48 +16,48 @@ pub fn are_disjoint(schemas: [Schema], edit budget: Budget) -> Bool fails Invali
     }
   }
 
-  key = tag_key(schemas, edit budget)
-  var tagged = Map<Scalar, List<Size>>(), untagged = List<Size>()
-  for index, schema in schemas {
-    invariant every j in 0..index {
+  key = index_key(schemas, edit budget)
+  var index = Index(), unfiled = List<Size>()
+  for position, schema in schemas {
+    invariant every j in 0..position {
       every i in 0..j { are_apart(schemas[i], schemas[j]) }
     }
 
-    invariant every i in 0..index { untagged.has(i) or is_filed(i, schemas[i], key, tagged) }
+    invariant every i in 0..position { unfiled.has(i) or is_filed(i, schemas[i], key, index) }
 
-    var tags = Set<Scalar>()
-    is_tagged = add_tags(schema, key, edit tags, edit budget)
-    rivals = if is_tagged {
-      filed_under(tags, tagged) + copy untagged
+    var constants = Set<Scalar>()
+    has_constants = add_constants(schema, key, edit constants, edit budget)
+    rivals = if has_constants {
+      filed_under(constants, index) + copy unfiled
     } else {
-      List.filled_by(index, i => Size(i))
+      List.filled_by(position, i => Size(i))
     }
 
-    prove every i in 0..index { rivals.has(i) or are_apart(schemas[i], schema) }
+    prove every i in 0..position { rivals.has(i) or are_apart(schemas[i], schema) }
     if meets_any(schema, schemas, rivals, edit budget) { return false }
-    if is_tagged { file_under(tags, index, edit tagged) } else { untagged.push(index) }
+    if has_constants { file_under(constants, position, edit index) } else { unfiled.push(position) }
   }
 
   true
 }
 
-// The positions of the schemas that have each tag.
+// The positions of the schemas that have each constant.
 type Index = Map<Scalar, List<Size>>
 
-spec fn is_under(tag: Scalar, position: Int, index: Index) -> Bool {
-  index.get(tag) is some(positions) and any each in positions { each == position }
+spec fn is_under(constant: Scalar, position: Int, index: Index) -> Bool {
+  index.get(constant) is some(positions) and any each in positions { each == position }
 }
 
-// The schema's position is under the tag of each of its values.
+// The schema's position is under the constant of each of its values.
 spec fn is_filed(position: Int, schema: Schema, key: Text?, index: Index) -> Bool {
   every value: Value {
     if satisfies(value, schema) {
-      tag_of(value, key) is some(tag) and is_under(tag, position, index)
+      constant_at(value, key) is some(constant) and is_under(constant, position, index)
     }
   }
 }
 
-spec fn tag_of(value: Value, key: Text?) -> Scalar? {
+spec fn constant_at(value: Value, key: Text?) -> Scalar? {
   name = key else return if value is :scalar(scalar) { scalar } else { none }
   if value is :record(members) and members.get(name) is some(:scalar(scalar)) {
     scalar
@@ -66,57 +66,65 @@ spec fn tag_of(value: Value, key: Text?) -> Scalar? {
   }
 }
 
-fn file_under(tags: Set<Scalar>, position: Size, edit index: Index) {
-  claim every tag in tags { is_under(tag, position, index) }
-  claim every tag: Scalar {
+fn file_under(constants: Set<Scalar>, position: Size, edit index: Index) {
+  claim every constant in constants { is_under(constant, position, index) }
+  claim every constant: Scalar {
     every other: Size {
-      is_under(tag, other, index) or not is_under(tag, other, old index)
+      is_under(constant, other, index) or not is_under(constant, other, old index)
     }
   }
 
-  for tag in tags { index.get_or_insert(tag, []).push(position) }
+  for constant in constants { index.get_or_insert(constant, []).push(position) }
 }
 
-fn filed_under(tags: Set<Scalar>, index: Index) -> List<Size> {
-  claim every tag in tags {
-    every position: Size { result.has(position) or not is_under(tag, position, index) }
+fn filed_under(constants: Set<Scalar>, index: Index) -> List<Size> {
+  claim every constant in constants {
+    every position: Size {
+      result.has(position) or not is_under(constant, position, index)
+    }
   }
 
   var all = List<Size>()
-  for tag in tags {
-    if index.get(tag) is some(positions) { all.extend(positions) }
+  for constant in constants {
+    if index.get(constant) is some(positions) { all.extend(positions) }
   }
 
   all
 }
 
 // Returns the required key that holds the most different constants, or none if none holds any.
-fn tag_key(schemas: [Schema], edit budget: Budget) -> Text? fails InvalidSchema {
-  var options = List<read Schema>(), tags_by_key = Map<Text, Set<Scalar>>()
+fn index_key(schemas: [Schema], edit budget: Budget) -> Text? fails InvalidSchema {
+  var options = List<read Schema>(), constants_by_key = Map<Text, Set<Scalar>>()
   for schema in schemas { schema.add_options(edit options) }
   budget.spend(options.size)
   for option in options {
     :record(record) = option else continue
     for key, field in record.fields {
       budget.spend_on_text(key.size)
-      var tags = Set<Scalar>()
-      if field.is_required and add_tags(field.schema, none, edit tags, edit budget) {
-        tags_by_key.get_or_insert(key, Set()).add_all(tags)
+      var constants = Set<Scalar>()
+      if field.is_required and add_constants(field.schema, none, edit constants, edit budget) {
+        constants_by_key.get_or_insert(key, Set()).add_all(constants)
       }
     }
   }
 
-  tags_by_key.keys().max_by(key => tags_by_key[key].size)
+  constants_by_key.keys().max_by(key => constants_by_key[key].size)
 }
 
 // Adds each scalar that the schema's values can have at `key`, or can be if there's no key. Returns
 // false if the schema doesn't limit them to a list of constants.
-fn add_tags(schema: Schema, key: Text?, edit tags: Set<Scalar>, edit budget: Budget) -> Bool
-    fails InvalidSchema {
-  claim every tag in old tags { tags.has(tag) }
+fn add_constants(
+  schema: Schema,
+  key: Text?,
+  edit constants: Set<Scalar>,
+  edit budget: Budget,
+) -> Bool fails InvalidSchema {
+  claim every constant in old constants { constants.has(constant) }
   claim if succeeds and result {
     every value: Value {
-      if satisfies(value, schema) { tag_of(value, key) is some(tag) and tags.has(tag) }
+      if satisfies(value, schema) {
+        constant_at(value, key) is some(constant) and constants.has(constant)
+      }
     }
   }
 
@@ -124,16 +132,16 @@ fn add_tags(schema: Schema, key: Text?, edit tags: Set<Scalar>, edit budget: Bud
   match (schema, key) {
     (:one_of(options), _) => {
       for option in options {
-        if not add_tags(option, key, edit tags, edit budget) { return false }
+        if not add_constants(option, key, edit constants, edit budget) { return false }
       }
 
       true
     }
-    (:record(record), some(name)) =>
-      record.requires(name) and add_tags(record.schema_of(name), none, edit tags, edit budget)
+    (:record(record), some(name)) => record.requires(name)
+      and add_constants(record.schema_of(name), none, edit constants, edit budget)
     (:constant(scalar), none) => {
       budget.spend_on_scalar(scalar)
-      tags.add(scalar)
+      constants.add(scalar)
       true
     }
     else => false

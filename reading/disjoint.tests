@@ -8,14 +8,14 @@ fn disjoint(schemas: [Schema]) -> Bool {
   are_disjoint(schemas, edit budget)
 }
 
-// Returns a schema that usually has one or two tags, which others may share.
+// Returns a schema that usually has one or two constants, which others may share.
 fn random_alternative(edit rng: random.Rng) -> Schema {
-  tags: Schema = :one_of(List.filled_by(1 + rng.below(2), _ => exact_int(rng.below(6))))
+  constants: Schema = :one_of(List.filled_by(1 + rng.below(2), _ => exact_int(rng.below(6))))
   match rng.below(6) {
     0 | 1 => random_schema(edit rng, 2)
-    2 => tags
+    2 => constants
     else => record([
-      ("a", Field { schema: tags, is_required: rng.chance(0.9) }),
+      ("a", Field { schema: constants, is_required: rng.chance(0.9) }),
       required("b", random_schema(edit rng, 1)),
     ])
   }

@@ -9,8 +9,8 @@ import ../schema {
   Record, Schema, alternatives, constants_in, is_among, is_right_at, records_go_by_keys, satisfies,
   satisfies_any, satisfies_record,
 }
-import ../tags { have_different_tags }
-import ./shortcuts { is_plainly_within, only_difference }
+import ../tags { wrong_tag }
+import ./shortcuts { are_plainly_apart, is_plainly_within, only_difference }
 
 pub spec fn is_example(value: Value, fits: [Schema], misses: [Schema]) -> Bool {
   satisfies_all(value, fits) and not satisfies_any(value, misses)
@@ -59,7 +59,7 @@ fn rivals_of(fits: [read Schema], misses: [read Schema]) -> List<read Schema> {
     is_example(value, fits, result) == is_example(value, fits, misses)
   }
 
-  misses.filter(miss => misses.size == 1 or not fits.any(fit => have_different_tags(fit, miss)))
+  misses.filter(miss => misses.size == 1 or not fits.any(fit => are_plainly_apart(fit, miss)))
 }
 
 fn find_container(fits: [read Schema], misses: [read Schema]) -> Value? {
@@ -210,7 +210,7 @@ fn extended(choices: [List<read Schema>], options: [read Schema]) -> List<List<r
             or (satisfies_all(value, choice) and satisfies_any(value, options[..j])))
       }
 
-      if not is_lone and choice.any(chosen => have_different_tags(chosen, option)) { continue }
+      if not is_lone and choice.any(chosen => are_plainly_apart(chosen, option)) { continue }
       all.push(choice + [option])
     }
   }
@@ -416,8 +416,8 @@ fn break_misses(
     every members: Map<Text, Value> { not is_solution(members, draft, fits, misses) }
   }
 
-  position = misses.find_where(miss => miss.accepts(draft.members, is_alternative: true))
-    else return :record(draft.members)
+  position =
+    misses.find_where(miss => is_unbroken(miss, draft.members)) else return :record(draft.members)
 
   // A key that nobody lists can't get in the way of a later choice, so it needs no second thoughts.
   if example(fits.map(fit => fit.others), [misses[position].others]) is some(value) {
@@ -482,6 +482,15 @@ fn break_misses(
   }
 
   none
+}
+
+// The misses are alternatives of a union, so each one's tags are looked at before its members.
+fn is_unbroken(miss: Record, members: Map<Text, Value>) -> Bool {
+  claim result == satisfies_record(members, miss)
+
+  miss.first_missing(members) is none
+    and wrong_tag(miss, members) is none
+    and miss.accepts_members(members)
 }
 
 // The record is an example, and breaks and keeps each miss at the keys that the draft chose.

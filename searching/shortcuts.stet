@@ -2,8 +2,8 @@
 // when it says yes. When it says no, the search has to decide.
 
 import ../document { Value }
-import ../schema { Record, Schema, satisfies }
-import ../tags { have_different_tags }
+import ../schema { Record, Schema, are_apart, satisfies }
+import ../tags { Round, nested_unions, round_for }
 
 pub spec fn is_subset(a: Schema, b: Schema) -> Bool {
   every value: Value { satisfies(value, b) or not satisfies(value, a) }
@@ -52,7 +52,7 @@ pub fn is_plainly_within(a: Schema, b: Schema, position: Size = 0) -> Bool {
 fn is_within_option(schema: Schema, option: Schema, position: Size) -> Bool {
   claim if result { is_subset(schema, option) }
 
-  if option is :record(_) and have_different_tags(schema, option) { return false }
+  if option is :record(_) and are_plainly_apart(schema, option) { return false }
   is_plainly_within(schema, option, position)
 }
 
@@ -112,4 +112,47 @@ fn is_within_at(key: Text, a: Record, b: Record) -> Bool {
   claim if result { is_subset_at(key, a, b) }
 
   (a.requires(key) or not b.requires(key)) and is_plainly_within(a.schema_of(key), b.schema_of(key))
+}
+
+// Whether the tags of `a`, or the types of its required fields, show that no value satisfies both.
+pub fn are_plainly_apart(a: Schema, b: Schema, unions: Size = nested_unions) -> Bool {
+  claim if result { are_apart(a, b) }
+
+  // allow(may-not-terminate): each call is on a part of a schema, or has one union less to enter.
+  Round.all.any(round => separates(round, a, b, unions))
+}
+
+fn separates(round: Round, a: Schema, b: Schema, unions: Size) -> Bool {
+  claim if result { are_apart(a, b) }
+
+  match (a, b) {
+    (:anything, _) | (_, :anything) => false
+    (:constant(scalar), other) | (other, :constant(scalar)) => not other.accepts_scalar(scalar)
+    (:record(first), :record(second)) => first.fields.any((key, field) => {
+      round.looks_at(field)
+        and (field.is_required or second.requires(key))
+        and separates(round, field.schema, second.schema_of(key), unions)
+    })
+    // A record is looked into in every round, but a union is too costly for that. So this pair
+    // waits for the union's own round, when the next arm takes it.
+    (:record(_), :one_of(options)) if round != round_for(options) => false
+    (:one_of(_), _) | (_, :one_of(_)) => differ_in_each_pair(a, b, unions)
+    (:bool, :bool) | (:text, :text) | (:list(_), :list(_)) => false
+    (:integer | :number, :integer | :number) => false
+    else => true
+  }
+}
+
+// Pairs each of one schema's alternatives with each of the other's.
+fn differ_in_each_pair(a: Schema, b: Schema, unions: Size) -> Bool {
+  claim if result { are_apart(a, b) }
+
+  match (a, b) {
+    (:constant(scalar), _) => not b.accepts_scalar(scalar)
+    // Otherwise a schema that has no documents would differ from itself.
+    (:one_of([]), _) => false
+    (:one_of(options), _) => options.all(option => differ_in_each_pair(option, b, unions))
+    (_, :one_of(options)) => options.all(option => differ_in_each_pair(a, option, unions))
+    else => unions > 0 and are_plainly_apart(a, b, unions - 1)
+  }
 }

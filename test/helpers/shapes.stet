@@ -11,6 +11,7 @@ pub fn Nesting.around(self, inner: Schema) -> Schema {
     :list => list_of(inner)
     :map => record([], others: inner)
     :alternative => :one_of([record([required("a", inner)]), record([required("b", :text)])])
+    // allow(may-not-terminate): `field` only calls this for the other cases.
     :required | :optional | :nullable => record([@field(inner)])
   }
 }

@@ -1,7 +1,7 @@
 // Searches for a value that satisfies some schemas and none of some others. The search is complete,
 // so finding nothing means that there's no such value.
 
-part proofs/search
+part records, proofs/search
 
 import ../document { Scalar, Value }
 import ../outcome { named_scalars, unnamed_scalars }
@@ -51,15 +51,29 @@ fn is_plainly_hopeless(fits: [read Schema], misses: [read Schema]) -> Bool {
   misses.any(miss => fits.any(fit => is_plainly_within(fit, miss)))
 }
 
-// Leaves out the misses whose tags differ from a fit's, since any example breaks those anyway. A
-// lone miss is only searched once, so its tags would save nothing.
+// A shortcut that sifts several schemas saves a search for each, or for each combination. A lone
+// one is searched just once anyway, and sifting it would walk a deep schema again at every level.
+fn is_worth_sifting(count: Size) -> Bool { count > 1 }
+
+// Whether one of `count` schemas needn't be searched, since it shares no value with the fits.
+fn is_sifted_out(schema: Schema, count: Size, fits: [read Schema]) -> Bool {
+  claim if result {
+    every value: Value {
+      not (satisfies(value, schema) and satisfies_all(value, fits))
+    }
+  }
+
+  is_worth_sifting(count) and fits.any(fit => are_plainly_apart(fit, schema))
+}
+
+// Leaves out the misses that any example breaks anyway.
 fn rivals_of(fits: [read Schema], misses: [read Schema]) -> List<read Schema> {
   claim every rival in result { is_among(rival, misses) }
   claim every value: Value {
     is_example(value, fits, result) == is_example(value, fits, misses)
   }
 
-  misses.filter(miss => misses.size == 1 or not fits.any(fit => are_plainly_apart(fit, miss)))
+  misses.filter(miss => not is_sifted_out(miss, misses.size, fits))
 }
 
 fn find_container(fits: [read Schema], misses: [read Schema]) -> Value? {
@@ -185,7 +199,7 @@ fn container_choices(schemas: [read Schema]) -> List<List<read Schema>> {
   choices
 }
 
-// Returns each of the choices with each of the options added, unless their tags differ.
+// Returns each of the choices with each of the options added, unless they plainly share no value.
 fn extended(choices: [List<read Schema>], options: [read Schema]) -> List<List<read Schema>> {
   claim every value: Value {
     satisfies_a_choice(value, result)
@@ -198,8 +212,7 @@ fn extended(choices: [List<read Schema>], options: [read Schema]) -> List<List<r
     }
   }
 
-  // A lone pair is only searched once, so its tags would save nothing.
-  is_lone = choices.size == 1 and options.size == 1
+  count = max(choices.size, options.size)
   var all = List<List<read Schema>>()
   for choice in choices {
     spec before = all
@@ -210,8 +223,7 @@ fn extended(choices: [List<read Schema>], options: [read Schema]) -> List<List<r
             or (satisfies_all(value, choice) and satisfies_any(value, options[..j])))
       }
 
-      if not is_lone and choice.any(chosen => are_plainly_apart(chosen, option)) { continue }
-      all.push(choice + [option])
+      if not is_sifted_out(option, count, choice) { all.push(choice + [option]) }
     }
   }
 
@@ -270,12 +282,6 @@ spec fn is_list_example(value: Value, fits: [Schema], misses: [Schema]) -> Bool 
     }
 }
 
-spec fn is_record_example(value: Value, fits: [Record], misses: [Record]) -> Bool {
-  value is :record(members)
-    and (every fit in fits { satisfies_record(members, fit) })
-    and every miss in misses { not satisfies_record(members, miss) }
-}
-
 // The schemas are those of the items. The list has one item to break each of the misses.
 fn find_list(fits: [read Schema], misses: [read Schema]) -> Value? {
   claim if result is some(value) { is_list_example(value, fits, misses) }
@@ -286,245 +292,4 @@ fn find_list(fits: [read Schema], misses: [read Schema]) -> Value? {
   var items = List<Value>()
   for miss in misses { items.push(try example(fits, [miss])) }
   :list(items)
-}
-
-// For each key, the positions of some of the misses.
-type MissesByKey = Map<Text, List<Size>>
-
-// A record that satisfies all the fits. `broken` has the misses that each key has been chosen to
-// break, and has to go on breaking. `kept` has those that it has to suit, because breaking them
-// there has been tried. Without that, a record with several tags would be reached once for each
-// order in which they can be changed.
-data Draft {
-  members: Map<Text, Value> = Map(),
-  broken: MissesByKey = Map(),
-  kept: MissesByKey = Map(),
-}
-
-fn find_record(fits: [read Record], misses: [read Record]) -> Value? {
-  claim if result is some(value) { is_record_example(value, fits, misses) }
-  claim if result is none {
-    every value: Value { not is_record_example(value, fits, misses) }
-  }
-
-  keys = Set.of((fits + misses).flat_map(record => record.fields.keys()))
-  var draft = Draft { broken: forced_breaks(fits, misses) }
-  spec forced = draft.broken
-  for key in keys {
-    invariant identical(draft.broken, forced) and draft.kept.is_empty()
-    invariant every other, _ in draft.members { not _rest.has(other) }
-    invariant every fit in fits {
-      every other: Text { _rest.has(other) or is_right_at(other, draft.members, fit) }
-    }
-
-    if not fits.any(fit => fit.requires(key)) { continue }
-    targets = (draft.broken.get(key) else []).map(each => misses[each])
-    prove every members: Map<Text, Value> {
-      if is_record_example(:record(members), fits, misses) {
-        members.has(key) and is_example_at(key, members, fits, targets)
-      }
-    }
-
-    draft.members[key] = try find_member(key, fits, targets)
-  }
-
-  break_misses(draft, keys, fits, misses)
-}
-
-// Finds the misses that only one required key could break. Breaking those together takes one search
-// of what the key holds. Taking them in turn would multiply the searches at each level.
-fn forced_breaks(fits: [read Record], misses: [read Record]) -> MissesByKey {
-  claim every members: Map<Text, Value> {
-    if is_record_example(:record(members), fits, misses) { breaks(members, result, misses) }
-  }
-
-  var forced = MissesByKey()
-  if fits.is_empty() or misses.size == 1 { return forced }
-  for position, miss in misses {
-    if only_difference(fits[0], miss) is some(key) and fits[0].requires(key) {
-      forced.get_or_insert(key, []).push(position)
-    }
-  }
-
-  forced
-}
-
-// Returns a value for the key that suits each of the fits and breaks each of the misses.
-fn find_member(key: Text, fits: [read Record], misses: [read Record]) -> Value? {
-  claim if result is some(value) {
-    every fit in fits { satisfies(value, fit.schema_of(key)) }
-  }
-
-  claim if result is none {
-    every members: Map<Text, Value> {
-      not (members.has(key) and is_example_at(key, members, fits, misses))
-    }
-  }
-
-  example(fits.map(fit => fit.schema_of(key)), misses.map(miss => miss.schema_of(key)))
-}
-
-// The same for a value that also suits each of `kept`. Those are only added to the fits as they're
-// needed, since the fits' alternatives multiply.
-fn find_member_keeping(
-  key: Text,
-  fits: [read Record],
-  kept: [read Record],
-  misses: [read Record],
-) -> Value? {
-  claim if result is some(value) {
-    every fit in fits { satisfies(value, fit.schema_of(key)) }
-  }
-
-  claim if result is none {
-    every members: Map<Text, Value> {
-      not (members.has(key)
-        and is_example_at(key, members, fits, misses)
-        and is_example_at(key, members, kept, []))
-    }
-  }
-
-  value = try find_member(key, fits, misses)
-  unsuited = kept.find_where(record => not record.schema_of(key).accepts(value)) else return value
-  find_member_keeping(key, fits + [kept[unsuited]], kept, misses)
-}
-
-spec fn is_example_at(
-  key: Text,
-  members: Map<Text, Value>,
-  fits: [Record],
-  misses: [Record],
-) -> Bool {
-  (every fit in fits { is_right_at(key, members, fit) })
-    and every miss in misses { not is_right_at(key, members, miss) }
-}
-
-// Takes the first miss that the draft still satisfies, and tries each key that could break it.
-fn break_misses(
-  take draft: Draft,
-  keys: Set<Text>,
-  fits: [read Record],
-  misses: [read Record],
-) -> Value? {
-  proved require every record in fits + misses {
-    every key, _ in record.fields { keys.has(key) }
-  }
-
-  proved require every fit in fits { satisfies_record(draft.members, fit) }
-  claim if result is some(value) { is_record_example(value, fits, misses) }
-  claim if result is none {
-    every members: Map<Text, Value> { not is_solution(members, draft, fits, misses) }
-  }
-
-  position =
-    misses.find_where(miss => is_unbroken(miss, draft.members)) else return :record(draft.members)
-
-  // A key that nobody lists can't get in the way of a later choice, so it needs no second thoughts.
-  if example(fits.map(fit => fit.others), [misses[position].others]) is some(value) {
-    var next = draft
-    next.members[unused_key(keys, draft.members)] = value
-    return break_misses(next, keys, fits, misses)
-  }
-
-  prove every members: Map<Text, Value> {
-    every key: Text {
-      if is_solution(members, draft, fits, misses) and not keys.has(key) {
-        is_right_at(key, members, misses[position])
-      }
-    }
-  }
-
-  var kept = draft.kept
-  for key in keys {
-    invariant every members: Map<Text, Value> {
-      if is_solution(members, draft, fits, misses) { keeps(members, kept, misses) }
-    }
-
-    // A solution would have to break the miss at one of the keys that are left.
-    invariant every members: Map<Text, Value> {
-      if is_solution(members, draft, fits, misses) {
-        every other: Text {
-          _rest.has(other) or is_right_at(other, members, misses[position])
-        }
-      }
-    }
-
-    positions = (draft.broken.get(key) else []) + [position]
-    targets = positions.map(each => misses[each])
-    spared = (draft.kept.get(key) else []).map(each => misses[each])
-    prove every members: Map<Text, Value> {
-      if is_solution(members, draft, fits, misses)
-          and not is_right_at(key, members, misses[position]) {
-        is_example_at(key, members, fits, targets) and is_example_at(key, members, spared, [])
-      }
-    }
-
-    member: Value? = if targets.all(miss => miss.requires(key))
-        and not fits.any(fit => fit.requires(key))
-        and not spared.any(miss => miss.requires(key)) {
-      none
-    } else {
-      find_member_keeping(key, fits, spared, targets) else continue
-    }
-
-    var next = Draft { members: draft.members, broken: draft.broken, kept }
-    next.broken[key] = positions
-    prove every members: Map<Text, Value> {
-      if is_solution(members, draft, fits, misses)
-          and not is_right_at(key, members, misses[position]) {
-        is_solution(members, next, fits, misses)
-      }
-    }
-
-    if member is some(value) { next.members[key] = value } else { next.members.swap_remove(key) }
-    if break_misses(next, keys, fits, misses) is some(found) { return found }
-    kept.get_or_insert(key, []).push(position)
-  }
-
-  none
-}
-
-// The misses are alternatives of a union, so each one's tags are looked at before its members.
-fn is_unbroken(miss: Record, members: Map<Text, Value>) -> Bool {
-  claim result == satisfies_record(members, miss)
-
-  miss.first_missing(members) is none
-    and wrong_tag(miss, members) is none
-    and miss.accepts_members(members)
-}
-
-// The record is an example, and breaks and keeps each miss at the keys that the draft chose.
-spec fn is_solution(
-  members: Map<Text, Value>,
-  draft: Draft,
-  fits: [Record],
-  misses: [Record],
-) -> Bool {
-  is_record_example(:record(members), fits, misses)
-    and keeps(members, draft.kept, misses)
-    and breaks(members, draft.broken, misses)
-}
-
-spec fn breaks(members: Map<Text, Value>, broken: MissesByKey, misses: [Record]) -> Bool {
-  every key, positions in broken {
-    every position in positions {
-      misses.get(position) is some(miss) and not is_right_at(key, members, miss)
-    }
-  }
-}
-
-spec fn keeps(members: Map<Text, Value>, kept: MissesByKey, misses: [Record]) -> Bool {
-  every key, positions in kept {
-    every position in positions {
-      misses.get(position) is some(miss) and is_right_at(key, members, miss)
-    }
-  }
-}
-
-fn unused_key(keys: Set<Text>, members: Map<Text, Value>) -> Text {
-  claim not keys.has(result) and not members.has(result)
-
-  var key = "other"
-  while keys.has(key) or members.has(key) { key.add("_") }
-  key
 }

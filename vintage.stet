@@ -16,6 +16,12 @@ part detector/building, detector/detecting, detector/comparing, detector/printin
 
 import json
 import ./document { Value, parse_json }
+import ./explaining/explanation { explain }
+import ./explaining/justification {
+  are_absences_decisive, are_brief, are_conclusive, are_fair_to, are_true_of,
+}
+import ./explaining/objection { lone_absence_is_decisive, objection_along }
+import ./explaining/trimming { shorten_texts, trim }
 import ./observation { Observation }
 import ./planning { plan }
 import ./pruning { is_pruning_of, prune }
@@ -23,11 +29,6 @@ import ./release { Release, is_certain }
 import ./schema { Schema, has_a_document, have_same_documents, satisfies }
 import ./searching/search { example }
 import ./tree { Tree, Turn, is_within }
-import ./trimming { lone_absence_is_decisive, shorten_texts, trim }
-import ./validation {
-  are_absences_decisive, are_brief, are_conclusive, are_fair_to, are_true_of, explain,
-  objection_along,
-}
 
 pub type Detector {
   // Every version, with its gaps waived.

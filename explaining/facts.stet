@@ -3,7 +3,7 @@
 
 part proofs/facts
 
-import ./observation { Found, Observation, Step }
+import ../observation { Found, Observation, Step }
 
 pub type Facts {
   // What was found at this place, once for each observation of it.

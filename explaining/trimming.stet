@@ -4,20 +4,18 @@
 // field that the schema as a whole lets a document leave out, although what ruled out the others
 // would have ruled it out too.
 
-part proofs/trimming
-
-import ./document { Value }
-import ./facts { Facts, inside, inside_restates, parts_mirror, top_is_mirrored }
-import ./observation {
-  Found, Observation, Step, contradicts, holder_decides, is_found, holder_for, is_present, may_hold,
-  suits_the_top, is_long_text, is_shortening_of, start_is_found,
+import ../document { Value }
+import ../observation {
+  Observation, holder_decides, is_found, is_long_text, is_present, start_is_found,
 }
-import ./pruning { is_pruned, most_keys }
-import ./schema { Record, Schema, is_right_at, records_go_by_keys, satisfies, satisfies_record }
-import ./validation {
-  are_absences_decisive, is_decisive, are_conclusive, are_consistent, are_true_of, are_brief,
-  are_whole, is_needed_whole,
+import ../pruning { is_pruned }
+import ../schema { Schema }
+import ./facts { Facts, top_is_mirrored }
+import ./justification {
+  are_absences_decisive, are_brief, are_conclusive, are_consistent, are_true_of, are_whole,
+  is_decisive, is_needed_whole,
 }
+import ./ruling_out { rule_out }
 
 pub fn trim(edit observations: List<Observation>, schema: Schema) {
   proved require are_conclusive(observations, schema) and are_consistent(observations)
@@ -141,72 +139,5 @@ pub fn shorten_texts(edit observations: [Observation], schema: Schema) {
 
     whole = facts.replace(edit observations, index, start)
     if not rule_out(facts, schema) { _ = facts.replace(edit observations, index, whole) }
-  }
-}
-
-// Whether the observations, taken together, leave none of the schema's alternatives standing.
-fn rule_out(facts: Facts, schema: Schema) -> Bool {
-  claim if result { not facts.is_empty() and leave_nothing(facts, schema) }
-  claim if not facts.is_empty() and is_pruned(schema) { result or leave_a_document(facts, schema) }
-
-  proof the_top_decides(facts, schema)
-  if facts.is_empty() or schema is :anything { return false }
-  if facts.here.any(found => contradicts(schema, [], found)) { return true }
-
-  if schema is :one_of(options) {
-    return options.all(option => plainly_rule_out(facts, option) or rule_out(facts, option))
-  }
-
-  for step, part in facts.parts {
-    invariant if is_pruned(schema) {
-      every done, _ in facts.parts { _rest.has(done) or leave_room_at(done, facts, schema) }
-    }
-
-    proof a_part_decides(facts, step, part, schema)
-    if rule_out_at(step, part, schema, inner => rule_out(part, inner)) { return true }
-  }
-
-  // The proof that a document is left has to build one, with these keys.
-  if schema is :record(record) and record.fields.size + facts.parts.size > most_keys {
-    panic("a record has too many keys")
-  }
-
-  prove if is_pruned(schema) { leave_a_document(facts, schema) } by {
-    room_leaves_a_document(facts, schema)
-  }
-
-  false
-}
-
-// The quick look at an alternative, as tags.stet describes. It enters no further union. It needn't
-// choose what to look at, since there's only as much as was observed.
-fn plainly_rule_out(facts: Facts, schema: Schema) -> Bool {
-  claim if result { leave_nothing(facts, schema) }
-
-  proof the_top_decides(facts, schema)
-  if facts.here.any(found => contradicts(schema, [], found)) { return true }
-  if schema is :anything | :one_of(_) { return false }
-  for step, part in facts.parts {
-    proof a_part_decides(facts, step, part, schema)
-    if rule_out_at(step, part, schema, inner => plainly_rule_out(part, inner)) { return true }
-  }
-
-  false
-}
-
-// Whether what's known of the part at `step` rules out the schema that holds it. If that depends on
-// the part's own schema, `rules_out_inner` decides.
-fn rule_out_at(
-  step: Step,
-  part: Facts,
-  schema: Schema,
-  rules_out_inner: fn(Schema) -> Bool,
-) -> Bool {
-  is_missing = part.here.has(:missing)
-  match (schema, step) {
-    (:list(each), :item(_)) => not is_missing and rules_out_inner(each)
-    (:record(record), :key(key)) if is_missing => record.requires(key)
-    (:record(record), :key(key)) => rules_out_inner(record.schema_of(key))
-    else => true
   }
 }

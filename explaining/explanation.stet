@@ -1,78 +1,11 @@
-// Says why a value doesn't satisfy a schema.
+// Says why a value that failed validation doesn't satisfy its schema. trimming.stet then drops what
+// the explanation doesn't need.
 
-import ./document { Value }
-import ./observation {
-  Found, Observation, Step, contradicts, describe, holder_comes_first, holder_for, is_found,
-  is_long_text, is_present, is_required, is_shortening_of, look, may_hold,
-}
-import ./schema { Schema, satisfies }
-import ./tags { has_wrong_tag, wrong_tag }
-
-pub spec fn are_true_of(observations: [Observation], value: Value) -> Bool {
-  every each in observations { is_found(value, each.path, each.found) }
-}
-
-pub spec fn are_consistent(observations: [Observation]) -> Bool {
-  any value: Value { are_true_of(observations, value) }
-}
-
-// No value of which all the observations are true can satisfy the schema.
-pub spec fn are_conclusive(observations: [Observation], schema: Schema) -> Bool {
-  every value: Value {
-    not (are_true_of(observations, value) and satisfies(value, schema))
-  }
-}
-
-// Nothing is cited as missing unless the schema requires it.
-pub spec fn are_fair_to(observations: [Observation], schema: Schema) -> Bool {
-  every each in observations { each.found is not :missing or is_required(schema, each.path) }
-}
-
-// Whatever is cited as missing makes the difference: the schema has a document that has that field,
-// and of which all the other observations are true.
-pub spec fn are_absences_decisive(observations: [Observation], schema: Schema) -> Bool {
-  every each in observations {
-    each.found is not :missing or is_decisive(each, observations, schema)
-  }
-}
-
-pub spec fn is_decisive(absence: Observation, observations: [Observation], schema: Schema) -> Bool {
-  any value: Value {
-    satisfies(value, schema) and is_present(value, absence.path) and every other in observations {
-      other == absence or is_found(value, other.path, other.found)
-    }
-  }
-}
-
-pub spec fn are_whole(observations: [Observation]) -> Bool {
-  every each in observations { each.found is not :text_start(_) }
-}
-
-// Each start has 40 characters, and a longer text is only cited whole where it has to be.
-pub spec fn are_brief(observations: [Observation], schema: Schema) -> Bool {
-  every index, each in observations {
-    if each.found is :text_start(start) {
-      start.char_count() == 40
-    } else {
-      not is_long_text(each.found) or is_needed_whole(index, observations, schema)
-    }
-  }
-}
-
-// The schema has a document whose text starts as this one does, and of which all the other
-// observations are true.
-pub spec fn is_needed_whole(index: Int, observations: [Observation], schema: Schema) -> Bool {
-  whole = observations.get(index) else return false
-  any start: Observation {
-    is_shortening_of(start, whole) and any value: Value {
-      satisfies(value, schema)
-        and is_found(value, start.path, start.found)
-        and every at, other in observations {
-          at == index or is_found(value, other.path, other.found)
-        }
-    }
-  }
-}
+import ../document { Value }
+import ../observation { Observation, Step, describe }
+import ../schema { Schema, satisfies }
+import ../tags { has_wrong_tag, wrong_tag }
+import ./justification { are_conclusive, are_consistent, are_fair_to, are_true_of, are_whole }
 
 // Returns observations that rule the schema out. It takes several only where the schema has
 // alternatives that fail in different places.
@@ -136,40 +69,6 @@ pub fn explain(schema: Schema, value: Value) -> List<Observation> {
   }
 
   if best.is_empty() { [Observation { path: [], found: describe(value) }] } else { best }
-}
-
-// Returns the first observation on the way to `path` that rules the schema out by itself. So a
-// version that has no `author` record is faulted for that record, and not for what's missing in it.
-pub fn objection_along(path: [Step], schema: Schema, value: Value) -> Observation? {
-  claim if result is some(found) {
-    are_true_of([found], value) and are_conclusive([found], schema) and are_fair_to([found], schema)
-  }
-
-  claim if result is some(found) { are_whole([found]) }
-  claim if result is some(absence) and absence.found is :missing {
-    not absence.path.is_empty()
-      and may_hold(schema, absence.path[..absence.path.size - 1], holder_for(absence.path))
-  }
-
-  spec var holder: Found = :missing
-  for depth in 0..path.size + 1 {
-    invariant if depth > 0 and holder is :list | :record {
-      may_hold(schema, path[..depth - 1], holder)
-    }
-
-    found = try look(value, path[..depth])
-    prove if depth > 0 { holder == holder_for(path[..depth]) } by {
-      holder_comes_first(value, path[..depth], holder, found)
-    }
-
-    if contradicts(schema, path[..depth], found) {
-      return Observation { path: path[..depth], found }
-    }
-
-    spec holder = found
-  }
-
-  none
 }
 
 fn add_new(edit observations: List<Observation>, take more: List<Observation>) {

@@ -1,7 +1,7 @@
 import random
-import ./document { parse_json }
-import ./samples { random_schema, value_near }
-import ./schema { Field, Record, exact_text, list_of, optional, record, required }
+import ../document { parse_json }
+import ../samples { random_schema, value_near }
+import ../schema { Field, Record, exact_text, list_of, optional, record, required }
 
 fn explained(schema: Schema, source: Str) -> Text {
   value = parse_json(source)

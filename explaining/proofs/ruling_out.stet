@@ -1,7 +1,7 @@
 // Proves that if `rule_out` finds nothing against a pruned schema, one of the schema's documents
 // matches all of the observations. It builds that document a part at a time.
 
-part of trimming
+part of ruling_out
 
 // The observation is of a part that's there at `step`, or of something in that part.
 spec fn enters(observation: Observation, step: Step) -> Bool {
@@ -79,13 +79,13 @@ spec fn leave_room(observations: [Observation], schema: Schema, step: Step) -> B
 }
 
 // These three say of facts what holds of any list of observations that they mirror.
-spec fn leave_nothing(facts: Facts, schema: Schema) -> Bool {
+pub spec fn leave_nothing(facts: Facts, schema: Schema) -> Bool {
   every observations: List<Observation> {
     if facts.mirror(observations) { are_conclusive(observations, schema) }
   }
 }
 
-spec fn leave_a_document(facts: Facts, schema: Schema) -> Bool {
+pub spec fn leave_a_document(facts: Facts, schema: Schema) -> Bool {
   every observations: List<Observation> {
     if facts.mirror(observations) and are_consistent(observations) {
       not are_conclusive(observations, schema)
@@ -190,7 +190,7 @@ proof fn room_leaves_a_document(facts: Facts, schema: Schema) {
   }
 }
 
-proof fn a_document_is_left(
+pub proof fn a_document_is_left(
   observations: [Observation],
   steps: [Step],
   schema: Schema,
@@ -319,65 +319,6 @@ proof fn members_exist(observations: [Observation], record: Record, places: [Ste
           prove are_members(with_member(members, key, member), observations, record, places)
         }
       }
-    }
-  }
-}
-
-// A probe's observation needs no trimming, since it stops at the first place that's at fault.
-internal proof fn lone_absence_is_decisive(absence: Observation, schema: Schema, document: Value) {
-  require is_pruned(schema)
-    and are_true_of([absence], document)
-    and are_conclusive([absence], schema)
-  require if absence.found is :missing {
-    not absence.path.is_empty()
-      and may_hold(schema, absence.path[..absence.path.size - 1], holder_for(absence.path))
-  }
-
-  claim are_absences_decisive([absence], schema)
-
-  if absence.found is :missing {
-    holder = Observation {
-      path: absence.path[..absence.path.size - 1],
-      found: holder_for(absence.path),
-    }
-
-    holder_decides(document, absence.path)
-    holder_can_be_there(holder.path, holder.found, schema, document)
-  }
-}
-
-proof fn holder_can_be_there(path: List<Step>, holder: Found, schema: Schema, document: Value) {
-  require path.size <= Size.max_items()
-  require is_pruned(schema) and holder is :list | :record
-  require may_hold(schema, path, holder) and is_found(document, path, holder)
-  claim any value: Value { satisfies(value, schema) and is_found(value, path, holder) }
-
-  if schema is :one_of(options) {
-    prove every option in options {
-      if may_hold(option, path, holder) {
-        any value: Value { satisfies(value, option) and is_found(value, path, holder) }
-      }
-    } by {
-      holder_can_be_there(path, holder, option, document)
-    }
-  } else {
-    observations = [Observation { path, found: holder }]
-    if path.first() is some(step) {
-      if schema is :list(each) and step is :item(index) and document is :list(items) {
-        holder_can_be_there(path[1..], holder, each, items[index])
-      }
-
-      if schema is :record(record) and step is :key(key) and document is :record(members) {
-        if record.fields.get(key) is some(field) {
-          holder_can_be_there(path[1..], holder, field.schema, members[key])
-        } else {
-          holder_can_be_there(path[1..], holder, record.others, members[key])
-        }
-      }
-
-      a_document_is_left(observations, [step], schema, document)
-    } else {
-      a_document_is_left(observations, [], schema, document)
     }
   }
 }

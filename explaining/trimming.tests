@@ -1,11 +1,11 @@
 import random
-import ./document { parse_json }
-import ./observation { Found }
-import ./pruning { prune }
-import ./samples { value_near }
-import ./schema { Field, list_of, nothing, optional, record, required }
-import ./searching/search { example }
-import ./validation { explain }
+import ../document { parse_json }
+import ../observation { Found, Step }
+import ../pruning { prune }
+import ../samples { value_near }
+import ../schema { Field, list_of, nothing, optional, record, required }
+import ../searching/search { example }
+import ./explanation { explain }
 
 fn trimmed(schema: Schema, source: Str) -> Text {
   value = parse_json(source)

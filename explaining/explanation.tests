@@ -1,35 +1,30 @@
 import random
-import ../document { parse_json }
 import ../samples { random_schema, value_near }
 import ../schema { Field, Record, exact_text, list_of, optional, record, required }
-
-fn explained(schema: Schema, source: Str) -> Text {
-  value = parse_json(source)
-  if schema.accepts(value) { return "fits" }
-  explain(schema, value).map(each => "{each}").join(", ")
-}
+import ./helpers { explained, printed }
 
 test "the explanation names the place that's wrong" {
   schema = record([required("rows", list_of(record([required("id", :integer)])))])
-  expect explained(schema, `[]`) == "$ is a list"
-  expect explained(schema, `{}`) == "$.rows is missing"
-  expect explained(schema, `{"rows": [], "note": {}}`) == "$.note is a record"
-  expect explained(schema, `{"rows": [{"id": 1}, {}]}`) == "$.rows[1].id is missing"
-  expect explained(schema, `{"rows": [{}, {"id": 1.5}]}`) == "$.rows[1].id is 1.5"
+  expect printed(explained(schema, `[]`)) == "$ is a list"
+  expect printed(explained(schema, `{}`)) == "$.rows is missing"
+  expect printed(explained(schema, `{"rows": [], "note": {}}`)) == "$.note is a record"
+  expect printed(explained(schema, `{"rows": [{"id": 1}, {}]}`)) == "$.rows[1].id is missing"
+  expect printed(explained(schema, `{"rows": [{}, {"id": 1.5}]}`)) == "$.rows[1].id is 1.5"
 }
 
 test "a square with a bad side isn't blamed for having no radius" {
   circle = record([required("radius", :number), required("kind", exact_text("circle"))], :anything)
   square = record([optional("side", :number), required("kind", exact_text("square"))])
   shape: Schema = :one_of([circle, square])
-  expect explained(shape, `{"side": "x", "kind": "square"}`) == `$.kind is "square", $.side is "x"`
-  expect explained(shape, `{"kind": "star"}`) == `$.kind is "star"`
+  expect printed(explained(shape, `{"side": "x", "kind": "square"}`))
+    == `$.kind is "square", $.side is "x"`
+  expect printed(explained(shape, `{"kind": "star"}`)) == `$.kind is "star"`
 }
 
 test "a wrong tag is cited before any other fault, wherever it comes" {
   circle = record([required("radius", :number), required("kind", exact_text("circle"))])
   source = each(`{"radius": "x", "kind": "star"}`, `{"kind": "star", "radius": "x"}`)
-  expect explained(circle, source) == `$.kind is "star"`
+  expect printed(explained(circle, source)) == `$.kind is "star"`
 }
 
 fn with_all_optional(schema: Schema) -> Schema {

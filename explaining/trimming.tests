@@ -1,18 +1,16 @@
 import random
-import ../document { parse_json }
 import ../observation { Found, Step }
 import ../pruning { prune }
 import ../samples { value_near }
 import ../schema { Field, list_of, nothing, optional, record, required }
 import ../searching/search { example }
 import ./explanation { explain }
+import ./helpers { explained, printed }
 
 fn trimmed(schema: Schema, source: Str) -> Text {
-  value = parse_json(source)
-  if schema.accepts(value) { return "fits" }
-  var observations = explain(schema, value)
+  var observations = explained(schema, source)
   trim(edit observations, schema)
-  observations.map(each => "{each}").join(", ")
+  printed(observations)
 }
 
 fn open(fields: [(Text, Field)]) -> Schema { record(fields, others: :anything) }

@@ -67,9 +67,8 @@ pub fn Detector.detect(self, document: Value) -> Detection {
       continue
     }
 
-    var observations = explain(@pruned[name], document)
-    trim(edit observations, @pruned[name])
-    shorten_texts(edit observations, @pruned[name])
+    pruned = @pruned[name]
+    observations = shorten_texts(trim(explain(pruned, document), pruned), pruned)
     @eliminate(name, observations, :validation, edit eliminations)
   }
 
@@ -103,9 +102,7 @@ fn Detector.eliminate_by_tree(
           and @pruned.get(name) is some(pruned)
           and objection_along(turn.path, pruned, document) is some(objection) {
         proof lone_absence_is_decisive(objection, pruned, document)
-        var observations = [objection]
-        shorten_texts(edit observations, pruned)
-        @eliminate(name, observations, :probe, edit eliminations)
+        @eliminate(name, shorten_texts([objection], pruned), :probe, edit eliminations)
         dropped.add(name)
       }
     }

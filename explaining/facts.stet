@@ -15,9 +15,9 @@ pub type Facts {
 pub fn Facts.is_empty(self) -> Bool { @here.is_empty() and @parts.is_empty() }
 
 // An observation whose path may be of any length, as the proofs' inductions need.
-spec data Fact { path: List<Step>, found: Found }
+pub spec data Fact { path: List<Step>, found: Found }
 
-spec fn Facts.count(self, fact: Fact) -> Int {
+pub spec fn Facts.count(self, fact: Fact) -> Int {
   claim result >= 0
 
   step = fact.path.first() else return @here.count_of(fact.found)
@@ -49,46 +49,7 @@ pub fn Facts.of(observations: [Observation]) -> Facts {
   facts
 }
 
-// These three edit the list, and keep what's filed in step with it.
-pub fn Facts.insert(
-  edit self,
-  edit observations: List<Observation>,
-  index: Size,
-  take other: Observation,
-) {
-  proved require index <= observations.size and @mirror(observations)
-  claim @mirror(observations)
-  claim observations == (old observations)[..index] + [other] + (old observations)[index..]
-
-  @file(other.path, other.found)
-  observations.insert(index, other)
-}
-
-pub fn Facts.remove(edit self, edit observations: List<Observation>, index: Size) -> Observation {
-  proved require index < observations.size and @mirror(observations)
-  claim @mirror(observations) and result == (old observations)[index]
-  claim observations == (old observations)[..index] + (old observations)[index + 1..]
-
-  @unfile(observations[index].path, observations[index].found)
-  observations.remove(index)
-}
-
-pub fn Facts.replace(
-  edit self,
-  edit observations: [Observation],
-  index: Size,
-  take other: Observation,
-) -> Observation {
-  proved require index < observations.size and @mirror(observations)
-  claim @mirror(observations) and result == (old observations)[index]
-  claim observations == (old observations)[..index] + [other] + (old observations)[index + 1..]
-
-  @file(other.path, other.found)
-  @unfile(observations[index].path, observations[index].found)
-  replace(edit observations[index], other)
-}
-
-fn Facts.file(edit self, path: [Step], found: Found) {
+pub fn Facts.file(edit self, path: [Step], found: Found) {
   claim not @is_empty()
   claim every fact: Fact {
     @count(fact) == (old self).count(fact) + Int(fact.path == path and fact.found == found)
@@ -100,7 +61,7 @@ fn Facts.file(edit self, path: [Step], found: Found) {
   @parts.get_or_insert(step, Facts {}).file(path[1..], found)
 }
 
-fn Facts.unfile(edit self, path: [Step], found: Found) {
+pub fn Facts.unfile(edit self, path: [Step], found: Found) {
   proved require @count(Fact { path, found }) > 0
   claim every fact: Fact {
     @count(fact) == (old self).count(fact) - Int(fact.path == path and fact.found == found)

@@ -10,48 +10,56 @@ import ../observation {
 }
 import ../pruning { is_pruned }
 import ../schema { Schema }
-import ./facts { Facts, top_is_mirrored }
+import ./evidence { Evidence }
 import ./justification {
   are_absences_decisive, are_brief, are_conclusive, are_consistent, are_true_of, are_whole,
   is_decisive, is_needed_whole,
 }
-import ./ruling_out { rule_out }
 
-pub fn trim(edit observations: List<Observation>, schema: Schema) {
+// The observations that are kept say nothing more than those that were given, and cite no other
+// absence.
+pub spec fn follow_from(kept: [Observation], given: [Observation]) -> Bool {
+  (every value: Value { are_true_of(kept, value) or not are_true_of(given, value) })
+    and every each in kept { each.found is not :missing or given.has(each) }
+}
+
+pub fn trim(take observations: List<Observation>, schema: Schema) -> List<Observation> {
   proved require are_conclusive(observations, schema) and are_consistent(observations)
   proved require is_pruned(schema)
-  claim are_conclusive(observations, schema)
-  claim are_absences_decisive(observations, schema)
-  claim every value: Value {
-    are_true_of(observations, value) or not are_true_of(old observations, value)
-  }
-
-  claim every each in observations { each.found is not :missing or (old observations).has(each) }
-  claim (old observations).is_empty() or not observations.is_empty()
-
-  var facts = Facts.of(observations)
+  claim are_conclusive(result, schema)
+  claim are_absences_decisive(result, schema)
+  claim follow_from(result, observations)
+  claim observations.is_empty() or not result.is_empty()
+  claim if are_whole(observations) { are_whole(result) }
 
   // Absences go first, so that none is kept in place of something that's present.
-  for index in reverse 0..observations.size {
-    invariant facts.mirror(observations) and observations.size == old observations.size
-    invariant are_conclusive(observations, schema)
-    invariant every value: Value {
-      are_true_of(observations, value) or not are_true_of(old observations, value)
+  var evidence = Evidence(observations)
+  drop_absences(edit evidence, schema)
+  drop_presences(edit evidence, schema)
+  evidence.into_observations()
+}
+
+// An absence also shows that its record is there, which may be all that it's needed for. So one
+// that's dropped leaves an observation of that record.
+fn drop_absences(edit evidence: Evidence, schema: Schema) {
+  spec given = old evidence.observations
+  proved require are_conclusive(evidence.observations, schema)
+  proved require are_consistent(evidence.observations) and is_pruned(schema)
+  claim are_conclusive(evidence.observations, schema)
+  claim are_absences_decisive(evidence.observations, schema)
+  claim follow_from(evidence.observations, given) and evidence.observations.size == given.size
+  claim if are_whole(given) { are_whole(evidence.observations) }
+
+  for index in reverse 0..evidence.observations.size {
+    invariant follow_from(evidence.observations, given) and evidence.observations.size == given.size
+    invariant are_conclusive(evidence.observations, schema)
+    invariant every each in evidence.observations[index..] {
+      each.found is not :missing or is_decisive(each, evidence.observations, schema)
     }
 
-    invariant every each in observations {
-      each.found is not :missing or (old observations).has(each)
-    }
-
-    invariant every each in observations[index..] {
-      each.found is not :missing or is_decisive(each, observations, schema)
-    }
-
-    if observations[index].found is not :missing { continue }
-    spec before = observations
-    absence = facts.remove(edit observations, index)
-
-    // It also shows that its record is there, which may be all that it's needed for.
+    if evidence.observations[index].found is not :missing { continue }
+    spec before = evidence.observations
+    absence = evidence.remove(index)
     holder = absence.holder()
     prove every value: Value {
       is_found(value, holder.path, holder.found)
@@ -60,84 +68,85 @@ pub fn trim(edit observations: List<Observation>, schema: Schema) {
       holder_decides(value, absence.path)
     }
 
-    end = observations.size
-    facts.insert(edit observations, end, holder)
+    end = evidence.observations.size
+    evidence.insert(end, holder)
 
     // The document that these leave has the record, and so has the field.
-    prove are_conclusive(observations, schema) or is_decisive(absence, before, schema)
-    prove every each in observations {
+    prove are_conclusive(evidence.observations, schema) or is_decisive(absence, before, schema)
+    prove every each in evidence.observations {
       if each.found is :missing and is_decisive(each, before, schema) {
-        is_decisive(each, observations, schema)
+        is_decisive(each, evidence.observations, schema)
       }
     }
 
-    if rule_out(facts, schema) { continue }
-    _ = facts.remove(edit observations, end)
-    facts.insert(edit observations, index, absence)
-    prove observations == before
+    if evidence.rules_out(schema) { continue }
+    _ = evidence.remove(end)
+    evidence.insert(index, absence)
+    prove evidence.observations == before
   }
+}
 
-  for index in reverse 0..observations.size {
-    invariant facts.mirror(observations) and index <= observations.size
-    invariant are_conclusive(observations, schema) and are_absences_decisive(observations, schema)
-    invariant (old observations).is_empty() or not observations.is_empty()
-    invariant every each in observations {
-      each.found is not :missing or (old observations).has(each)
-    }
+fn drop_presences(edit evidence: Evidence, schema: Schema) {
+  spec given = old evidence.observations
+  proved require are_conclusive(evidence.observations, schema)
+  proved require are_absences_decisive(evidence.observations, schema)
+  claim are_conclusive(evidence.observations, schema)
+  claim are_absences_decisive(evidence.observations, schema)
+  claim every each in evidence.observations { given.has(each) }
+  claim given.is_empty() or not evidence.observations.is_empty()
 
-    invariant every value: Value {
-      are_true_of(observations, value) or not are_true_of(old observations, value)
-    }
+  for index in reverse 0..evidence.observations.size {
+    invariant index <= evidence.observations.size
+    invariant are_conclusive(evidence.observations, schema)
+    invariant are_absences_decisive(evidence.observations, schema)
+    invariant every each in evidence.observations { given.has(each) }
+    invariant given.is_empty() or not evidence.observations.is_empty()
 
-    if observations[index].found is :missing { continue }
-    spec before = observations
-    present = facts.remove(edit observations, index)
-    prove every each in observations { before.has(each) }
-    proof top_is_mirrored(facts, observations)
-    if rule_out(facts, schema) { continue }
-    facts.insert(edit observations, index, present)
-    prove observations == before
+    if evidence.observations[index].found is :missing { continue }
+    spec before = evidence.observations
+    present = evidence.remove(index)
+    prove every each in evidence.observations { before.has(each) }
+    if evidence.rules_out(schema) { continue }
+    evidence.insert(index, present)
+    prove evidence.observations == before
   }
 }
 
 // Cites each long text by its start, unless that would no longer rule the schema out, as when the
 // schema has a long constant that starts the same way.
-pub fn shorten_texts(edit observations: [Observation], schema: Schema) {
+pub fn shorten_texts(take observations: List<Observation>, schema: Schema) -> List<Observation> {
   proved require are_conclusive(observations, schema) and are_consistent(observations)
   proved require are_absences_decisive(observations, schema) and are_whole(observations)
   proved require is_pruned(schema)
-  claim are_brief(observations, schema)
-  claim are_conclusive(observations, schema)
-  claim are_absences_decisive(observations, schema)
-  claim every value: Value {
-    are_true_of(observations, value) or not are_true_of(old observations, value)
-  }
-
-  claim every each in observations { each.found is not :missing or (old observations).has(each) }
-  claim observations.size == old observations.size
+  claim are_brief(result, schema)
+  claim are_conclusive(result, schema)
+  claim are_absences_decisive(result, schema)
+  claim follow_from(result, observations)
+  claim result.size == observations.size
 
   // Most eliminations cite no long text, and then there's no need to file anything.
-  if observations.all(each => each.shortened() is none) { return }
-  var facts = Facts.of(observations)
-  for index in 0..observations.size {
-    invariant facts.mirror(observations)
-    invariant every value: Value {
-      are_true_of(observations, value) or not are_true_of(old observations, value)
-    }
-
+  if observations.all(each => each.shortened() is none) { return observations }
+  spec given = observations
+  var evidence = Evidence(observations)
+  for index in 0..evidence.observations.size {
+    invariant follow_from(evidence.observations, given) and evidence.observations.size == given.size
+    invariant are_conclusive(evidence.observations, schema)
     invariant every done in 0..index {
-      not is_long_text(observations[done].found) or is_needed_whole(done, observations, schema)
+      not is_long_text(evidence.observations[done].found)
+        or is_needed_whole(done, evidence.observations, schema)
     }
 
-    start = observations[index].shortened() else continue
-    spec long = observations[index]
+    start = evidence.observations[index].shortened() else continue
+    spec long = evidence.observations[index]
     prove every value: Value {
       is_found(value, start.path, start.found) or not is_found(value, long.path, long.found)
     } by {
       start_is_found(value, long.path, start.found, long.found)
     }
 
-    whole = facts.replace(edit observations, index, start)
-    if not rule_out(facts, schema) { _ = facts.replace(edit observations, index, whole) }
+    whole = evidence.replace(index, start)
+    if not evidence.rules_out(schema) { _ = evidence.replace(index, whole) }
   }
+
+  evidence.into_observations()
 }

@@ -7,11 +7,7 @@ import ../searching/search { example }
 import ./explanation { explain }
 import ./helpers { explained, printed }
 
-fn trimmed(schema: Schema, source: Str) -> Text {
-  var observations = explained(schema, source)
-  trim(edit observations, schema)
-  printed(observations)
-}
+fn trimmed(schema: Schema, source: Str) -> Text { printed(trim(explained(schema, source), schema)) }
 
 fn open(fields: [(Text, Field)]) -> Schema { record(fields, others: :anything) }
 
@@ -96,9 +92,7 @@ test "without any one observation, some document of the version would match the 
   for _ in 0..10 {
     value = value_near(edit rng, schema)
     if schema.accepts(value) { continue }
-    var observations = explain(pruned, value)
-    trim(edit observations, pruned)
-
+    observations = trim(explain(pruned, value), pruned)
     facts = observations.map(each => having(each.path, each.found))
     for left_out in 0..facts.size {
       var fits: List<read Schema> = [schema]

@@ -179,7 +179,11 @@ fn Schema.accepts_contents(self, value: Value) -> Bool {
 internal fn Record.accepts_members(self, members: Map<Text, Value>) -> Bool {
   claim result == every key, member in members { satisfies(member, @schema_of(key)) }
 
-  members.all((key, member) => @schema_of(key).accepts(member))
+  for key, member in members {
+    if not @schema_of(key).accepts(member) { return false }
+  }
+
+  true
 }
 
 internal fn Schema.accepts_scalar(self, scalar: Scalar) -> Bool {

@@ -85,7 +85,9 @@ fn next_difference(start: Size, a: Record, b: Record) -> Size? {
   }
 
   for position in start..a.fields.size {
-    if not is_within_at(a.fields.key_at(position), a, b) { return position }
+    key = a.fields.key_at(position)
+    field = a.fields.value_at(position)
+    if not is_within_at(key, b, field.schema, field.is_required) { return position }
   }
 
   none
@@ -102,16 +104,21 @@ fn is_within_unlisted(a: Record, b: Record) -> Bool {
       _rest.has(done) or a.fields.has(done) or is_subset_at(done, a, b)
     }
 
-    if not a.fields.has(key) and not is_within_at(key, a, b) { return false }
+    if not a.fields.has(key) and not is_within_at(key, b, a.others, is_required: false) {
+      return false
+    }
   }
 
   is_plainly_within(a.others, b.others)
 }
 
-fn is_within_at(key: Text, a: Record, b: Record) -> Bool {
-  claim if result { is_subset_at(key, a, b) }
+// Whether what `b` allows at the key plainly covers a field with this schema.
+fn is_within_at(key: Text, b: Record, schema: Schema, is_required: Bool) -> Bool {
+  claim if result {
+    (is_required or not b.requires(key)) and is_subset(schema, b.schema_of(key))
+  }
 
-  (a.requires(key) or not b.requires(key)) and is_plainly_within(a.schema_of(key), b.schema_of(key))
+  (is_required or not b.requires(key)) and is_plainly_within(schema, b.schema_of(key))
 }
 
 // Whether the tags of `a`, or the types of its required fields, show that no value satisfies both.

@@ -1,5 +1,5 @@
-// Compares detection with a plain validator, which is written from the ticket's words and walks a
-// schema's text as it goes.
+// Compares detection with a plain validator, which follows README.md's rules for JSON Schema and
+// walks a schema's text as it goes.
 
 import random { Rng }
 import ../document { Value, parse_json }

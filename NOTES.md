@@ -12,31 +12,29 @@
 9. Where required constants tell a schema's records apart, the order of a document's keys or a schema's properties never turns seconds into minutes. A tag is looked for inside at most two further unions, so this doesn't cover one that's hidden deeper.
 
 ## Other rules
-- A document is JSON, or anything that the caller turns into the same kinds of value.
-- Numbers are compared by their exact values. So 1.0 and 1e2 are integers, and 3.0 matches the constant 3.
-- An optional field may be left out, but may be null only if its schema says so.
-- A JSON object that repeats a key is refused, and so is JSON that's nested more than 10,000 levels deep, is 1 GiB or more, or isn't UTF-8.
-- Half a surrogate pair, such as `"\ud800"`, refuses the whole document, even if no schema looks at that string. A caller who prefers U+FFFD can pass the source through `json.make_strict` first.
-- `from_json` refuses a repeated key, half a surrogate pair and that depth too, even if my parser allowed them. A `json.Tree` has already lost the first two, so it can't see them there.
+### Documents
+- Numbers are compared by their exact values, so 1e2 is an integer, and 3.0 matches the constant 3.
+- An optional field may be null only if its schema says so.
+- Half a surrogate pair counts even in a string that no schema looks at. A caller who prefers U+FFFD can pass the source through `json.make_strict` first.
+- `from_json` refuses a repeated key, half a surrogate pair and too much depth even if my parser allowed them. A `json.Tree` has already lost the first two, so it can't see them there.
+
+### Eliminations
+- A version is eliminated for one reason, and not for all that's wrong with the document. Validation blames a wrong tag first, wherever it comes among the keys. It only cites a missing field if the version would take everything that's present, in at least one of its alternatives. That field may be one that another alternative makes optional.
 - A record that no document can satisfy is faulted for being there, and not for what it lacks.
-- A record can't list a field twice.
-- `fits`, the groups and the overlaps keep the order in which the releases were given.
-- A version is eliminated for one reason, and not for all that's wrong with the document. Versions with the same observations, in the same order and at the same stage, share an entry.
-- A record with a wrong tag is faulted for that, wherever it comes among the record's keys.
-- A text of more than 40 code points is cited by its first 40, unless rule 3 needs it whole. Then it's cited whole however long it is, even if a longer start would do. A start says that the text goes on, so it rules out a constant of just those 40.
-- A version's reason is chosen first, and its texts are then shortened in order. So a text may stay whole although the document has another fault that's shorter to cite.
+- Versions with the same observations, in the same order and at the same stage, share an entry.
 - A probe looks at the first item of a list. It looks for the fields of a record's `others` under one key, the first that's named elsewhere. Validation looks at them all.
-- Validation cites a missing field only if the version would take everything that's present, in at least one of its alternatives.
-- A field that one alternative requires may be cited as missing, even if another makes it optional.
-- Comparing versions never gives up, however long it takes.
-- A keyword that the chosen draft doesn't have is unknown, and so is ignored, such as `const` in draft 4 or `dependencies` in 2020-12.
-- What's inside a gap, or depends on one, isn't read, and isn't a gap of its own. So `if` is reported, and `then` and `else` aren't.
+- A text's characters are Unicode code points, however the document escaped them. A start says that the text goes on, so it rules out a constant of just those 40. Keys, numbers, the printed tree and the overlaps' examples are never shortened.
+- The reason is chosen first, and its texts are then shortened in order. So a text may stay whole, however long it is, although a longer start would do or another fault is shorter to cite.
+
+### JSON Schema
+- A keyword that the chosen draft doesn't have is unknown, such as `const` in draft 4 or `dependencies` in 2020-12.
 - A keyword that its draft says has no effect isn't a gap, such as `"minItems": 0`, `"uniqueItems": false` or an `if` by itself.
-- What a draft forbids is malformed, even if its meaning is plain. That covers a name that's repeated in `type` or `required`, and in draft 4 an empty `required` or `enum`, a repeated scalar in `enum`, and `true` or `false` as any schema but `additionalProperties`.
-- Only what's read can be refused as malformed. An unused definition isn't checked, and nor is a gap's value.
-- `$schema` may start with http or https, and may end with `#`. In a subschema, it chooses the draft for that part.
-- Inside a subschema that has its own `$id`, a pointer starts from that subschema. A `$ref` whose address is an `$id` in the same text is followed. One to an anchor, such as `#name`, is a gap.
-- Under an unknown keyword, a subschema's `$id` and `$schema` are ignored, even if a `$ref` leads there. So are those beside a `$ref`, inside a schema of draft 4, 6 or 7. Neither is reported as a gap.
-- A `$ref` to something that isn't a schema is refused like one that leads nowhere.
-- Recursive references are counted in all on one way down. So if A and B refer to each other, reading goes A, B, A, B, and the next reference is a gap.
-- A cut-off recursion allows anything once it's waived, so it can make a `oneOf`'s alternatives overlap. That `oneOf` is reported, and is a gap at each depth where they do. If that's only at the cut, a shallow document still fits. If it's at the top too, as when only the recursion's end tells the alternatives apart, even a shallow document only may fit.
+- `gaps` is in the order of the text. What's inside a gap, or depends on one, isn't a gap of its own. So `if` is reported, and `then` and `else` aren't.
+- A `oneOf` is a gap wherever, with gaps waived, a document that its neighbouring keywords allow fits two alternatives. Once waived, it acts as `anyOf`. So if its alternatives only overlap where a recursion is cut off, a shallow document still fits.
+- What a draft forbids is malformed, even if its meaning is plain. That covers a name that's repeated in `type` or `required`, and in draft 4 an empty `required` or `enum`, a repeated scalar in `enum`, and `true` or `false` as any schema but `additionalProperties`. An unused definition isn't checked, and nor is a gap's value or what depends on it.
+- `$schema` may start with http or https, and may end with `#`. In a subschema it chooses the draft for that part, and an `$id` there makes pointers start from that subschema. Both are ignored, with no gap, under an unknown keyword, even if a `$ref` leads there, and beside a `$ref` in draft 4, 6 or 7.
+- A `$ref` whose address is an `$id` in the same text is followed. One to an anchor, such as `#name`, is a gap. One to something that isn't a schema is refused like one that leads nowhere.
+- These are the parts that the limit on size counts:
+  - each comma and opening bracket in the text, and each 16 bytes of it
+  - each subschema, keyword, type, key and constant, every time that it's reached, copied or compared, and each gap's pointer. A long key, constant, reference or pointer counts once more for each 16 bytes. An unknown keyword's length only counts as part of the text. The keywords beside an `anyOf` or a `oneOf` are copied for each alternative. A `oneOf`'s alternatives are compared in pairs, unless they're constants or a constant under one required key tells them apart.
+  - the square of the depth, in subschemas and through references

@@ -1,10 +1,10 @@
 # vintage
-Tells which of several schemas an unlabeled document follows, and names the versions that can't be told apart.
+This package tells which release of a file format wrote a document that has no version number.
 
-Give it the schema of each release of a format, handwritten or as JSON Schema. It finds the evidence that separates them, such as a key's presence, a value's type or a constant, and arranges those probes into a short decision tree. A document is walked down the tree, and the candidates that remain are validated in full. You get every version that fits, and the observations that eliminated the others.
+You give it each release's schema, written by hand or as JSON Schema. It finds the evidence that separates the releases, such as a key's presence or a value's type, and arranges those probes into a short decision tree. A document is walked down the tree, and the versions that remain are validated in full. You get every version that fits, and the observations that eliminated the others. The package also names the versions that can't be told apart.
 
-## Using it
-Add this folder to your program with `stet add DIR formats/vintage`, and then:
+## Detecting a version
+In your own project, run `stet add DIR formats/vintage`, where DIR is this folder. Save this as src/main.stet, and run it with `stet run src/main.stet`.
 
 ```stet
 import formats/vintage { Detector }
@@ -29,24 +29,23 @@ fits 1.0, 1.1
   not 2.0: $.author is "Ada"
 every document of 1.0 fits 1.1 too
 ```
-demo/main.stet is a longer example, which also prints the tree.
+For a longer example that also prints the tree, run `stet run demo/main.stet` in this folder.
 
-| Call | What it gives |
+| Call | What it does |
 |-|-|
-| `Detector(releases)` | A detector, to build once and reuse. It fails if two releases share a name, or if no document can satisfy one. |
-| `Detector.of_releases(releases)` | The same for releases that were read from JSON Schema, along with any `Release.handwritten(schema)`. |
-| `detect_json(source)` | The `fits`, which may be none or several, the versions that `may_fit`, and the `eliminations`. Each of those has `versions`, the `observations` that rule them out, and the `stage` that made them. It fails only on JSON that it can't read, which includes a repeated key and half a surrogate pair such as `"\ud800"`. |
-| `detect(value)` | The same for a `document.Value`. Make one from parsed JSON with `document.from_json`, or build it from another format. |
-| `indistinguishable()` | The groups of versions that have exactly the same documents. |
-| `overlaps()` | Each pair of versions that one document can fit, with an example of that, and of a document that fits only one of them where there is any. |
-| `tree` | The decision tree, to print or inspect. It has at most 8 probes for each version, unless you pass `probes_per_version`. |
+| `Detector(releases)` | Builds a detector, which you can reuse. It fails if two releases share a name, or if no document can satisfy one. |
+| `Detector.of_releases(releases)` | Does the same for releases that were read from JSON Schema. |
+| `detect_json(source)` | Returns the versions that fit (`fits`), those that may fit (`may_fit`) and the `eliminations`. Each of those has its `versions`, the `observations` that rule them out, and the `stage` that made them. It fails only on JSON that it can't read. |
+| `detect(value)` | Does the same for a `document.Value`, which you can make with `document.from_json` or build from another format. |
+| `indistinguishable()` | Returns the groups of versions that have exactly the same documents. |
+| `overlaps()` | Returns each pair of versions that one document can fit, with an example of that (`fits_both`), and of a document that fits just one where there is any (`only_first`, `only_second`). |
+| `tree` | Holds the decision tree. It has at most 8 probes for each version, unless you build the detector with another `probes_per_version`. |
 
-## Long texts
-An observation cites a text of more than 40 characters by its first 40, as in `$.image starts with "0123456789012345678901234567890123456789"`. A character is a Unicode code point, however the document escaped it. The observation's `found` is then `:text_start(start)`, which holds just those characters, and means that the text has more. A whole text is `:scalar(:text(text))`, and prints with `is`.
+The fits, the groups and the overlaps keep the order in which you gave the releases.
 
-A text is still cited whole, however long it is, where its first 40 characters wouldn't rule the version out. That only happens if the version has a constant of more than 40 characters with the same start, such as a long URL that only differs at its end. Keys, numbers, the printed tree and the overlaps' examples are always whole.
+An observation cites a text of more than 40 characters by its first 40, as in `$.image starts with "…"`, and its `found` is then `:text_start(start)`. It only cites such a text whole when the start wouldn't rule the version out, because the version has a long constant that starts the same way.
 
-## Schemas
+## Writing a schema
 | Write | For |
 |-|-|
 | `:bool`, `:integer`, `:number`, `:text`, `null` | A value of that type. `:number` includes the integers. |
@@ -86,76 +85,59 @@ every document of 1 fits 2 too
 `$schema` chooses draft 4, 6, 7, 2019-09 or 2020-12, which is the default. Each keyword means what that draft says, except that 1.0 is always an integer. Annotations, `format` and unknown keywords are ignored. These are understood exactly:
 - `true`, `false`, `type`, and `enum` and `const` of scalars
 - `properties`, `required`, `additionalProperties`, and `items` with one schema
-- `allOf` and `anyOf`
-- `oneOf`, if with gaps waived no document that its neighbouring keywords allow fits two alternatives
-- `$ref` to a JSON Pointer in the same text. On any one way down, two references to a schema that's already being read are followed, unless you pass `recursive_refs`. The next is a gap there.
+- `allOf`, `anyOf`, and a `oneOf` whose alternatives can't overlap
+- `$ref` to a JSON Pointer in the same text
 
-Anything else that limits documents is a *gap*. A release's `gaps` has each one's JSON Pointer, in the order of the text. To *waive* a gap is to drop it, with whatever depends on it, and a waived `oneOf` acts as `anyOf`.
-
-| A version | When the document |
-|-|-|
-| is eliminated | fails it with its gaps waived |
-| fits | satisfies it even if every subschema with a gap among its own keywords allows nothing |
-| may fit | does neither |
-
-A gap counts for every value at its place, even one that it can't limit. So `null` only may fit `{"type": ["string", "null"], "maxLength": 5}`. A `oneOf` above a cut-off recursion can be a gap too, and leave even a shallow document at "may fit".
+Anything else that limits documents is a *gap*, and a release's `gaps` lists their pointers. To *waive* a gap is to ignore it, with whatever depends on it.
+- A version is **eliminated** if the document fails it with its gaps waived.
+- It **fits** if the document satisfies it without relying on any subschema that has a gap among its own keywords.
+- Otherwise it **may fit**. That's so even if the gap can't limit the value, so `null` only may fit `{"type": ["string", "null"], "maxLength": 5}`.
 
 `indistinguishable` and `overlaps` leave out the versions with gaps, unless you pass `waive_gaps: true`.
 
-`read_release` fails with an `InvalidSchema`, which says where and why: `:unreadable` JSON, an `:unknown_draft`, a `:malformed` keyword, a pointer that `:leads_nowhere`, or a schema that's `:too_large`.
+On any one way down a schema, two recursive references are followed in all, unless you pass another `recursive_refs`. The next is a gap. It can make a `oneOf` above it a gap too, so that even a shallow document only may fit.
 
-**The limit on size is 10,000,000 parts.** An ordinary field takes about 10 to 50 of them. The parts are:
-- each comma and opening bracket in the text, and each 16 bytes of it
-- each subschema, keyword, type, key and constant, every time that it's reached, copied or compared, and each gap's pointer. A long key, constant, reference or pointer counts once more for each 16 bytes. An unknown keyword's length only counts as part of the text. The keywords beside an `anyOf` or a `oneOf` are copied for each alternative. A `oneOf`'s alternatives are compared in pairs, unless they're constants or a constant under one required key tells them apart.
-- the square of the depth, in subschemas and through references. So no schema is much over 3,000 levels deep.
-
-A small schema whose definitions all refer to each other can be too large, since every way through them is unfolded. Seven such definitions, in 2 KB, can be enough. A smaller `recursive_refs` may help, but with ten, even 0 may not.
+`read_release` fails with an `InvalidSchema`, which says where and why, if the JSON is unreadable, the draft is unknown, a keyword is malformed, a reference leads nowhere or the schema is too large.
 
 ## What's proved
-These hold for every schema and every document, whenever the call returns.
+These hold for every schema and every document, whenever the call returns. A document *satisfies* a version here if it does so with any gaps waived.
+- A version is eliminated exactly when the document doesn't satisfy it. Each version is named once, and `fits` and `may_fit` keep your order.
+- An elimination's observations are true of the document, and together rule the version out, whatever else the document holds.
+- A field is only cited as missing if the version requires it, in at least one alternative, and its absence makes the difference.
+- A text's cited start really is its first 40 characters, and a longer text is only cited whole where its start wouldn't do.
+- `indistinguishable` groups two versions exactly when the same documents satisfy them. `overlaps` lists exactly the pairs that share a document, once each and in order, with true examples. Both leave a version out exactly when it has gaps that you didn't waive.
+- `Detector` refuses releases exactly when two share a name or no document satisfies one.
+- No document meets more probes than there are versions, less one.
+- `record` keeps its fields, and fails exactly when two share a name. The other helpers for writing a schema allow just what they say, apart from `exact_int`, which is only tested.
+- `detect_json` gives the answer of `detect` for the document that it read.
 
-Reading a JSON Schema first *unfolds* it: it picks out the keywords of its draft, and follows its references. That step is only tested. From there on, these are proved, whatever the gaps allow:
-- A version is eliminated exactly when the document fails its unfolded schema with gaps waived. So it's never eliminated if the document satisfies the whole of that schema.
-- When a version fits, the document satisfies its whole unfolded schema, with exactly one alternative of each `oneOf`.
-- A version with no `gaps` either fits or is eliminated. It's never in `may_fit`.
+For a JSON Schema, the proofs start once it's *unfolded*, which means that its keywords have been picked out and its references followed. Whatever its gaps allow, a document that satisfies the whole unfolded schema is never eliminated, and one that doesn't never fits. A version without gaps never merely may fit.
 
-The rest hold for handwritten versions too. Here, a document *satisfies* a version if it does so with any gaps waived.
-- `fits` and `may_fit` together have exactly the versions that the document satisfies, each in the order that you gave them. None of those is ever eliminated, and every other version is. Each version is named once: in `fits`, in `may_fit` or in one elimination.
-- An elimination's observations are true of the document. Together they rule out each version that it names, whatever else the document holds.
-- A field is only cited as missing if its absence makes the difference. The version marks it required, in at least one alternative, and has a document that has the field and matches all of the other observations.
-- What's cited as a text's start is its first 40 characters, and never ends inside one. The text has more.
-- A text of more than 40 characters is only cited whole if its start wouldn't do. The version has a document that matches that start and all of the other observations.
-- `indistinguishable` and `overlaps` leave a version out exactly when it has gaps and you don't waive them. So a version without gaps is never left out, and none is with `waive_gaps: true`.
-- Of the versions that aren't left out, `indistinguishable` puts two in one group exactly when the same documents satisfy them. It names no version twice.
-- Of those versions, `overlaps` lists exactly the pairs that one document can satisfy, once each and in order. `fits_both` satisfies both. `only_first` and `only_second` each satisfy just that version, and are none only if there's no such document. An example may break a rule that you waived.
-- `Detector` refuses releases exactly when two share a name or no document satisfies one, and names one that's at fault.
-- `record` keeps the fields that it's given, and fails exactly when two share a name. `required` and `optional` mark a field as they say. `list_of`, `nullable`, `exact_text` and `one_of_texts` allow just the values that they say.
-- `detect_json` gives the answer of `detect` for the document that was read, and fails exactly when reading does. It refuses any source in which the JSON library finds half a surrogate pair.
-- No way down the tree has more probes than there are versions, less one. With no versions, it has none.
+## What's only tested
+- Unfolding is tested against a plain validator, on random schemas. A slip there could eliminate a version wrongly, or say that it fits.
+- Only tests show that a good schema isn't refused, that `gaps` is right, and that a version with gaps is said to fit whenever it should be.
+- Reading a document's JSON, and deciding which numbers are equal or are integers, are only tested.
+- The proofs don't show that a call returns, or how soon. Tests do that for large, deep and awkward inputs.
+- The tree's choice of probes, and the limit on their total number, are only tested. A bad tree can't change which versions fit.
+- Which fault an elimination cites, and that it cites nothing needless, are only tested. So are its `stage`, which versions share it, the order of the groups and all printing.
 
-## Where the proofs stop
-- The proofs start from a `Value`. Reading JSON into one, and deciding which numbers are equal or are integers, are only tested, against the JSON library and against many spellings of each number.
-- Unfolding a JSON Schema is only tested, and a slip there could eliminate a version wrongly, or say that it fits. It covers the drafts, which keywords are gaps and what depends on them, references, and the refusals. reading/model.tests compares detection with a plain validator on random schemas.
-- It's only tested that `gaps` lists every gap, with the right pointer and in order.
-- The proofs would allow a reader that refused every text, called a `oneOf` a gap needlessly, or said "may fit" of a version with gaps where it should say "fits". Only tests rule those out. test/reading.stet tries the limit on size from both sides.
-- The proofs don't show that a call returns. That, and how soon, are only tested: on random schemas, and by the tests in speed/ and the scripts in test/ on large, deep and awkward inputs. A record of about four billion fields is refused by a panic, since the proofs need room to build a document for it.
-- They don't say that the tree is any good. Its choice of probes, the limit on their number, and that each drops the versions it should are only tested. A bad tree can't change `fits`.
-- It's only tested that an elimination cites no value that it could do without, and that it blames a wrong tag first, and what's present before what's missing.
-- These are only tested too: that versions with the same observations share an elimination, its `stage`, the order of the groups and of their versions, `exact_int`, and all printing.
+## Limits
+A document is refused if it isn't UTF-8, repeats a key, has half a surrogate pair such as `"\ud800"`, is more than 10,000 levels deep, or is 1 GiB or more. A record of about four billion fields causes a panic.
 
-A program that imports the package proves some of these claims again, which takes about a minute the first time. After changing a proof, run slow/imported.sh to see that this still passes. test/imported.sh runs both examples above, and checks what they print.
+A JSON Schema is refused, within seconds and about 0.7 GB, if it unfolds to more than 10,000,000 parts. An ordinary field takes 10 to 50, so a schema of 100,000 such fields is read. No schema can be much over 3,000 levels deep. Seven definitions that all refer to each other can be too large. A smaller `recursive_refs` may help, but with ten definitions even 0 may not.
 
-## Speed
-A detector holds each schema twice, as given and without the records that no document can satisfy, and a third time if it has gaps. The tree is built greedily, so it's short but not always the shortest. For 50 releases of 100 to 250 fields, building a detector took 0.03 s, and `indistinguishable` and `overlaps` took under 0.2 s each. For 200 releases of up to 800 fields, building took 0.3 s, and those two took 2 to 7 s. A 42 MB document took 1 s to read, and 0.3 s to detect among three versions. A document can take about 45 times its size in memory, as a long list of zeros does.
+Most work is quick. For 50 releases of up to 250 fields, building and comparing each take well under a second, and for 200 releases of up to 800 fields, comparing takes up to 7 s. A 42 MB document takes about a second. A document can need 45 times its size in memory, and a detector holds two or three copies of each schema.
 
-A *tag* is a constant or an enum under a required key, which may be inside other required records. A union's records are told apart by their tags before the rest is looked at, so the order of a document's keys, or of a schema's properties, makes little difference. The exception is a tag that's inside more than two further unions. A nullable record counts as one, and so does a JSON Schema without a `type`.
+These cases are slower:
+- **A deeply hidden tag.** A *tag* is a field that tells a union's records apart at a glance: a constant, a required enum, or a required record or union with tags inside it. Tags are looked at first, so the order of keys seldom matters. But one is only looked for inside two further unions, and a nullable record or a JSON Schema without a `type` counts as a union. With a tag inside three, a 1.3 MB document among 20 recursive alternatives took 60 s with its keys sorted, and 0.5 s with the tag first.
+- **Comparing records without tags.** Unless required tags under the same few keys tell a union's records apart, `indistinguishable` and `overlaps` can take exponential time, and they never give up. That happens when a record is only covered by several of another release's together. Beside 18 records whose fields were all optional it took 10 s, and each further record doubled that. Building and detecting aren't affected.
+- **Large enums.** Building is quadratic in an enum's size, and takes 0.5 s for 8,000 constants and 12 s for 40,000. Each such field in each release adds to that, and slows comparing too. Detecting 200,000 values from an enum of 8,000 took 5 s among three versions.
+- **Depth.** Building is quadratic in a schema's depth, and takes 1 s for 1,000 levels. Explaining a fault takes time by its depth times the document's size, which is 3 s for 1 MB at 1,000 levels. The observations can take memory by the square of the depth.
+- **Many alternatives with keys of their own.** Building took 21 s for 1,000 records that each had 100. Explaining a record that lacks a different field for each alternative is cubic in their number, and takes up to a second a version for 1,000.
 
-`indistinguishable` and `overlaps` compare every pair of versions. They're quick where tags under the same few keys tell all of a union's records apart. Comparing two enums with their 200 pairs took under 0.01 s, and with their 10,000 pairs, 2.5 s.
+## Changing the package
+Start at vintage.stet, whose calls are in detector/. explaining/ says why a version is eliminated, searching/ finds the documents that compare versions, and reading/ reads JSON Schema. NOTES.md has the finer rules.
 
-They can take exponential time where no such tags tell the records apart, as when one document can fit many of them, or each is told by different keys. Even then they stay quick where a release keeps such records, reorders them, or adds or relaxes their fields. It's slow when one release's record is only covered by several of the other's together. Where one was split in four by two of its keys, beside 18 records whose fields were all optional, each call took 10 s, and every further record about doubled that. Building a detector and detecting never do that search.
+Tests of time and size are filed by the job that they time, such as detecting or comparing. One goes in speed/ if the test runner's time limit is check enough, and in a script in test/ if it's timed by the clock at full size.
 
-Large enums slow down building, detecting and comparing, for each field that has one. Building takes time that's quadratic in the number of constants at one place: 0.5 s for 8,000 of them, and 12 s for 40,000. For 20 releases that each had 10 enums of 8,000, building took about 40 s, and `overlaps` 7 s. Detecting 200,000 such values among three versions took 5 s.
-
-Building is quadratic in a schema's depth too, and took 1 s for 1,000 levels. Explaining a fault takes time by its depth times the document's size. At 1,000 levels, that was under 1 s and 60 MB for a document of 25 KB, and 3 s for one of 1 MB. Each observation holds its whole path, so citing a tag at every level takes memory by the square of the depth. Explaining a record that lacks a different field for each of many alternatives is cubic in their number: 0.1 s a version for 400 of them, and 1 s for 1,000.
-
-Reading a JSON Schema that expands to 100,000 fields took 0.1 to 0.6 s, and building a detector from two of them mostly took 0.1 to 4 s. But building goes by the number of alternatives times the number of different keys in them, and took 21 s for a `oneOf` of 1,000 records that each had 100 keys of their own. Refusing a schema as too large mostly took under 1 s, and at worst 4 s or 0.7 GB.
+Run `stet prove --thorough` and `stet test --thorough --scripts`, which also runs the two examples above. A program that imports the package proves some of its claims again, which takes about a minute the first time. So after changing a proof, run slow/imported.sh too.

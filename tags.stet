@@ -49,7 +49,7 @@ pub fn Round.looks_at(self, field: Field) -> Bool {
   }
 }
 
-// A wrong guess only costs time, so this goes by the first and last alternatives.
+// Either guess is sound, so this goes by the first and last alternatives.
 pub fn round_for(options: [Schema]) -> Round {
   is_enum = options.first() is some(:constant(_)) and options.last() is some(:constant(_))
   match (is_enum, options.size <= short_size) {

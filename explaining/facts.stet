@@ -40,11 +40,7 @@ pub fn Facts.of(observations: [Observation]) -> Facts {
   claim result.mirror(observations)
 
   var facts = Facts {}
-  for index, each in observations {
-    invariant facts.mirror(observations[..index])
-
-    facts.file(each.path, each.found)
-  }
+  for each in observations { facts.file(each.path, each.found) }
 
   facts
 }

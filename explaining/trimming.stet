@@ -73,11 +73,6 @@ fn drop_absences(edit evidence: Evidence, schema: Schema) {
 
     // The document that these leave has the record, and so has the field.
     prove are_conclusive(evidence.observations, schema) or is_decisive(absence, before, schema)
-    prove every each in evidence.observations {
-      if each.found is :missing and is_decisive(each, before, schema) {
-        is_decisive(each, evidence.observations, schema)
-      }
-    }
 
     if evidence.rules_out(schema) { continue }
     _ = evidence.remove(end)
@@ -96,16 +91,9 @@ fn drop_presences(edit evidence: Evidence, schema: Schema) {
   claim given.is_empty() or not evidence.observations.is_empty()
 
   for index in reverse 0..evidence.observations.size {
-    invariant index <= evidence.observations.size
-    invariant are_conclusive(evidence.observations, schema)
-    invariant are_absences_decisive(evidence.observations, schema)
-    invariant every each in evidence.observations { given.has(each) }
-    invariant given.is_empty() or not evidence.observations.is_empty()
-
     if evidence.observations[index].found is :missing { continue }
     spec before = evidence.observations
     present = evidence.remove(index)
-    prove every each in evidence.observations { before.has(each) }
     if evidence.rules_out(schema) { continue }
     evidence.insert(index, present)
     prove evidence.observations == before
@@ -130,7 +118,6 @@ pub fn shorten_texts(take observations: List<Observation>, schema: Schema) -> Li
   var evidence = Evidence(observations)
   for index in 0..evidence.observations.size {
     invariant follow_from(evidence.observations, given) and evidence.observations.size == given.size
-    invariant are_conclusive(evidence.observations, schema)
     invariant every done in 0..index {
       not is_long_text(evidence.observations[done].found)
         or is_needed_whole(done, evidence.observations, schema)

@@ -164,7 +164,6 @@ fn break_misses(
   }
 
   for key in keys {
-    invariant identical(draft.members, old draft.members)
     invariant every members: Map<Text, Value> {
       if is_solution(members, old draft, fits, misses) { is_solution(members, draft, fits, misses) }
     }

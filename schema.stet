@@ -140,14 +140,31 @@ internal proof fn records_go_by_keys(value: Value, schema: Schema) {
   }
 }
 
-pub fn Schema.accepts(self, value: Value) -> Bool {
+// This and two of its helpers are inline, so that each level of a deep document costs one call.
+pub inline fn Schema.accepts(self, value: Value) -> Bool {
   claim result == satisfies(value, self)
 
   match (self, value) {
     (:anything, _) => true
     (_, :scalar(scalar)) => @accepts_scalar(scalar)
-    else => not @misses_a_field(value) and @accepts_contents(value)
+    else => @accepts_container(value)
   }
+}
+
+fn Schema.accepts_container(self, value: Value) -> Bool {
+  proved require value is not :scalar(_)
+  claim result == satisfies(value, self)
+
+  not @misses_a_field(value) and @accepts_contents(value)
+}
+
+// The same for a union's alternative. Its tags are looked at before its
+// contents, but a missing field is even quicker to see.
+fn Schema.accepts_tags_first(self, value: Value) -> Bool {
+  proved require value is not :scalar(_)
+  claim result == satisfies(value, self)
+
+  not @misses_a_field(value) and not has_wrong_tag(self, value) and @accepts_contents(value)
 }
 
 // Whether this is a record, and the value lacks one of its required fields.
@@ -157,26 +174,20 @@ fn Schema.misses_a_field(self, value: Value) -> Bool {
     and record.first_missing(members) is not none
 }
 
-// The rest of `accepts`, so that an alternative's tags can be looked at between the two. They come
-// second because a missing field is even quicker to see.
-fn Schema.accepts_contents(self, value: Value) -> Bool {
+inline fn Schema.accepts_contents(self, value: Value) -> Bool {
   proved require value is not :scalar(_) and not @misses_a_field(value)
   claim result == satisfies(value, self)
 
   match (self, value) {
     (:anything, _) => true
-    (:one_of(options), _) => options.any(option => {
-      not option.misses_a_field(value)
-        and not has_wrong_tag(option, value)
-        and option.accepts_contents(value)
-    })
+    (:one_of(options), _) => options.any(option => option.accepts_tags_first(value))
     (:list(each), :list(items)) => items.all(item => each.accepts(item))
     (:record(record), :record(members)) => record.accepts_members(members)
     else => false
   }
 }
 
-internal fn Record.accepts_members(self, members: Map<Text, Value>) -> Bool {
+internal inline fn Record.accepts_members(self, members: Map<Text, Value>) -> Bool {
   claim result == every key, member in members { satisfies(member, @schema_of(key)) }
 
   for key, member in members {
@@ -197,7 +208,11 @@ internal fn Schema.accepts_scalar(self, scalar: Scalar) -> Bool {
     :text => scalar is :text(_)
     :constant(constant) => scalar == constant
     :list(_) | :record(_) => false
-    :one_of(options) => options.any(option => option.accepts_scalar(scalar))
+    // An enum may be long, and a call for each of its constants would triple the time.
+    :one_of(options) => options.any(option => match option {
+      :constant(constant) => scalar == constant
+      else => option.accepts_scalar(scalar)
+    })
   }
 }
 

@@ -11,7 +11,7 @@
 // gives each alternative a quick look, and only gives it a full one if that found nothing:
 //
 //   against        quick look          full look
-//   a value        has_wrong_tag       Schema.accepts, has_present_fault
+//   a value        has_wrong_tag       Schema.accepts_contents, has_present_fault
 //   observations   plainly_rule_out    rule_out
 //   a schema       are_plainly_apart   is_plainly_within, the search
 

@@ -78,7 +78,7 @@ fn is_within_from(start: Size, a: Record, b: Record) -> Bool {
 }
 
 // Returns the position of the first field of `a`, from `start` on, that isn't plainly within `b`.
-fn next_difference(start: Size, a: Record, b: Record) -> Size? {
+inline fn next_difference(start: Size, a: Record, b: Record) -> Size? {
   claim if result is some(position) { start <= position < a.fields.size }
   claim every position in start..(result else a.fields.size) {
     is_subset_at(a.fields.key_at(position), a, b)
@@ -113,7 +113,7 @@ fn is_within_unlisted(a: Record, b: Record) -> Bool {
 }
 
 // Whether what `b` allows at the key plainly covers a field with this schema.
-fn is_within_at(key: Text, b: Record, schema: Schema, is_required: Bool) -> Bool {
+fn is_within_at(key: Str, b: Record, schema: Schema, is_required: Bool) -> Bool {
   claim if result {
     (is_required or not b.requires(key)) and is_subset(schema, b.schema_of(key))
   }

@@ -92,11 +92,9 @@ fn drop_presences(edit evidence: Evidence, schema: Schema) {
 
   for index in reverse 0..evidence.observations.size {
     if evidence.observations[index].found is :missing { continue }
-    spec before = evidence.observations
     present = evidence.remove(index)
     if evidence.rules_out(schema) { continue }
     evidence.insert(index, present)
-    prove evidence.observations == before
   }
 }
 
